@@ -1,0 +1,2 @@
+# skyline
+A command that sets tower-height puzzles. SPEC.md describes it.
