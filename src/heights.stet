@@ -1,0 +1,53 @@
+// Sets of heights, which serve as a cell's pencil marks.
+import ./puzzle { GridSize, Height, max_size }
+
+// Bit h stands for height h.
+pub data Heights { bits: u16 = 0 }
+
+// The marks of one line, by position. Those past the end of the line are empty.
+pub type LineMarks = [Heights; max_size]
+
+pub const no_marks: LineMarks = [Heights {}; max_size]
+
+pub fn Heights.only(height: Height) -> Heights { Heights { bits: u16(1) << height } }
+
+pub fn Heights.up_to(size: GridSize) -> Heights { Heights { bits: (u16(2) << size) - 2 } }
+
+pub fn Heights.has(self, height: Height) -> Bool { (@bits >> height) & 1 == 1 }
+pub fn Heights.count(self) -> Int { @bits.count_ones() }
+pub fn Heights.is_empty(self) -> Bool { @bits == 0 }
+pub fn Heights.union(self, other: Heights) -> Heights { Heights { bits: @bits | other.bits } }
+pub fn Heights.within(self, other: Heights) -> Heights { Heights { bits: @bits & other.bits } }
+pub fn Heights.without(self, other: Heights) -> Heights { Heights { bits: @bits & ~other.bits } }
+
+// Returns the height if it's the only one.
+pub fn Heights.single(self) -> Height? {
+  if @bits.is_power_of_two() { @bits.trailing_zeros() } else { none }
+}
+
+// Visits the heights from the lowest up.
+pub inline fn Heights.for_each(self, visit: fn(Height)) {
+  var left = @bits
+  while left != 0 {
+    visit(left.trailing_zeros())
+    left &= left - 1
+  }
+}
+
+pub fn Heights.list(self) -> List<Height> {
+  var heights = List<Height>()
+  @for_each(height => heights.push(height))
+  heights
+}
+
+// Returns the marks of a line that nothing is known about.
+pub fn blank_line(size: GridSize) -> LineMarks {
+  var marks = no_marks
+  for at in 0..size { marks[at] = Heights.up_to(size) }
+  marks
+}
+
+expect Heights.up_to(9).list() == [1, 2, 3, 4, 5, 6, 7, 8, 9]
+expect Heights.up_to(3).without(Heights.only(2)).list() == [1, 3]
+expect Heights.up_to(3).within(Heights.only(2)).single() == 2
+expect Heights.up_to(2).single() is none and Heights {}.single() is none
