@@ -1,5 +1,6 @@
 // Ranks all the orderings of a line, and holds a bitset over those ranks for each clue and for each
 // height in each cell. Ranks follow dictionary order, and rank r is bit r % 64 of word r / 64.
+import ./heights { Heights, LineMarks }
 import ./puzzle { End, GridSize, Height, Position, count_visible, max_size }
 
 pub type Bitset = List<u64>
@@ -9,6 +10,7 @@ pub type Catalog {
   pub readonly ordering_count: Size,
   by_tower: List<Bitset>,
   by_clue: List<Bitset>,
+  allowed_by_clue: List<LineMarks>,
 }
 
 pub fn Catalog.new(size: GridSize) -> Catalog {
@@ -24,7 +26,8 @@ pub fn Catalog.new(size: GridSize) -> Catalog {
     advance(edit towers)
   }
 
-  Catalog { size, ordering_count, by_tower, by_clue }
+  allowed_by_clue = by_clue.map(fitting => heights_in(fitting, by_tower, size))
+  Catalog { size, ordering_count, by_tower, by_clue, allowed_by_clue }
 }
 
 // Returns the orderings that have this height at this position.
@@ -37,6 +40,13 @@ pub fn Catalog.with_clue(self, end: End, count: Int) -> [u64] {
   require 1 <= count <= max_size
 
   @by_clue[clue_slot(end, count)]
+}
+
+// Returns the heights that a clue leaves possible in a line that nothing else is known about.
+pub fn Catalog.allowed_by(self, end: End, count: Int) -> LineMarks {
+  require 1 <= count <= max_size
+
+  @allowed_by_clue[clue_slot(end, count)]
 }
 
 // Returns the ordering that has this rank, by reading the rank in the factorial number system.
@@ -52,6 +62,30 @@ pub fn Catalog.ordering(self, rank: Size) -> List<Height> {
   }
 
   towers
+}
+
+// Returns the heights that each cell has in at least one of these orderings.
+fn heights_in(orderings: [u64], by_tower: [Bitset], size: GridSize) -> LineMarks {
+  var marks = heights.no_marks
+  for at in 0..size {
+    for height in 1..=size {
+      if overlap(orderings, by_tower[tower_slot(at, height)]) {
+        marks[at] = marks[at].union(Heights.only(height))
+      }
+    }
+  }
+
+  marks
+}
+
+simd fn overlap(a: [u64], b: [u64]) -> Bool {
+  require a.size == b.size
+
+  for i, word in a {
+    if word & b[i] != 0 { return true }
+  }
+
+  false
 }
 
 fn tower_slot(at: Position, height: Height) -> Int { at * max_size + height - 1 }

@@ -32,3 +32,10 @@ test "at the largest size, the clues' counts are the Stirling numbers of the fir
 
   expect catalog.ordering(362_879) == [9, 8, 7, 6, 5, 4, 3, 2, 1]
 }
+
+test "a clue by itself keeps tall towers away from its end" {
+  expect Catalog(5).allowed_by(:start, 4)[..5].map(marks => marks.list())
+    == [[1, 2], [1, 2, 3], [1, 2, 3, 4], [1, 2, 3, 4, 5], [1, 2, 3, 4, 5]]
+  expect Catalog(4).allowed_by(:finish, 2)[..4].map(marks => marks.list())
+    == [[1, 2, 3, 4], [1, 2, 3, 4], [1, 2, 4], [1, 2, 3]]
+}

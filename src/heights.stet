@@ -25,6 +25,10 @@ pub fn Heights.single(self) -> Height? {
   if @bits.is_power_of_two() { @bits.trailing_zeros() } else { none }
 }
 
+pub fn Heights.lowest(self) -> Height? {
+  if @bits == 0 { none } else { @bits.trailing_zeros() }
+}
+
 // Visits the heights from the lowest up.
 pub inline fn Heights.for_each(self, visit: fn(Height)) {
   var left = @bits

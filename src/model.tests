@@ -1,4 +1,6 @@
-// A slow and plain model of the puzzle, for the tests. It calls none of the program's code.
+// A slow and plain model of the puzzle, for the tests. It uses the program's types, and calls none
+// of its code.
+import ./puzzle { Line, Puzzle }
 
 // Lists the orderings of 1 to size, in dictionary order.
 pub fn orderings(size: Int) -> List<List<Int>> {
@@ -25,4 +27,69 @@ pub fn seen(towers: [Int]) -> Int {
   }
 
   count
+}
+
+// The heights that each cell may still have, in rising order, a row at a time.
+pub type Marks = List<List<Int>>
+
+pub fn all_lines(size: Int) -> List<Line> {
+  List.filled_by(2 * size, i => Line {
+    direction: if i < size { :row } else { :column },
+    index: i % size,
+  })
+}
+
+// Returns the place in Marks of one of a line's cells.
+pub fn place(size: Int, line: Line, at: Int) -> Int {
+  if line.direction is :row { line.index * size + at } else { at * size + line.index }
+}
+
+pub fn starting_marks(puzzle: Puzzle) -> Marks {
+  var marks = List.filled(puzzle.size * puzzle.size, List.filled_by(puzzle.size, i => i + 1))
+  for hint in puzzle.hints {
+    if hint is :given(cell, height) {
+      marks[cell.row * puzzle.size + cell.column].retain(other => other == height)
+    }
+  }
+
+  marks
+}
+
+pub fn fits_clues(puzzle: Puzzle, line: Line, towers: [Int]) -> Bool {
+  puzzle.hints.all(hint => {
+    :clue(clue) = hint else return true
+    clue.line != line
+      or clue.count == seen(if clue.end is :start { towers } else { towers.reversed() })
+  })
+}
+
+// Lists a line's orderings that fit its marks and its clues, in dictionary order.
+pub fn remaining(puzzle: Puzzle, marks: Marks, line: Line) -> List<List<Int>> {
+  var found: List<List<Int>> = [[]]
+  for at in 0..puzzle.size {
+    choices = marks[place(puzzle.size, line, at)]
+    found = found.flat_map(start => choices.filter(h => not start.has(h)).map(h => start + [h]))
+  }
+
+  found.filter(towers => fits_clues(puzzle, line, towers))
+}
+
+// Removes the heights that no ordering of a line supports, until nothing changes. It returns none
+// if a line runs out of orderings.
+pub fn settle(puzzle: Puzzle, take start: Marks) -> Marks? {
+  var marks = start
+  loop {
+    before = marks
+    for line in all_lines(puzzle.size) {
+      left = remaining(puzzle, marks, line)
+      if left.is_empty() { return none }
+      for at in 0..puzzle.size {
+        marks[place(puzzle.size, line, at)].retain(
+          height => left.any(towers => towers[at] == height)
+        )
+      }
+    }
+
+    if marks == before { return marks }
+  }
 }

@@ -60,6 +60,9 @@ pub fn Orderings.supported(self, catalog: Catalog) -> LineMarks {
   found
 }
 
+// Records what `supported` returned, so that `keep_marks` needn't remove those heights again.
+pub fn Orderings.note_supported(edit self, supported: LineMarks) { @bounds = supported }
+
 // Lists the orderings in dictionary order.
 pub fn Orderings.list(self, catalog: Catalog) -> List<List<Height>> {
   List.filled_by(@count(), index => @get(catalog, index))

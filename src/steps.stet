@@ -1,0 +1,15 @@
+// The steps that an explanation is made of.
+import ./heights { LineMarks }
+import ./puzzle { Clue, Height, Line }
+
+pub type Reason =
+  | clue(Clue)          // what this clue says by itself, whatever else is known
+  | placed              // a height that's placed can't be anywhere else in the line
+  | only_place(Height)  // only one cell of the line can still take this height
+  | orderings(Size)     // what holds in all the orderings that remain, of which there are this many
+
+// Removes heights from the cells of one line.
+pub data Deduction { line: Line, reason: Reason, before: LineMarks, after: LineMarks }
+
+// A line whose marks and clues leave it no ordering.
+pub data DeadEnd { line: Line, marks: LineMarks }
