@@ -87,9 +87,16 @@ pub fn Board.settle(edit self, catalog: Catalog) -> Bool {
   }
 }
 
+// Like `deduce`, but it counts every line first, so the line that it reads really has the fewest
+// orderings. That's slower, and makes a difference to an explanation but not to where it ends.
+pub fn Board.deduce_easiest(edit self, catalog: Catalog) -> Progress {
+  for edit state in @lines { state.recount(catalog) }
+  @deduce(catalog)
+}
+
 // Makes one deduction. Singles come first, and then the line that had the fewest orderings when it
 // was last counted.
-pub fn Board.deduce(edit self, catalog: Catalog) -> Progress {
+fn Board.deduce(edit self, catalog: Catalog) -> Progress {
   while @take_unscanned() is some(slot) {
     (line, before) = (@lines[slot].line, @lines[slot].marks)
     match singles.scan(@size, before) {

@@ -93,3 +93,18 @@ pub fn settle(puzzle: Puzzle, take start: Marks) -> Marks? {
     if marks == before { return marks }
   }
 }
+
+// Finds the solutions that fit the marks by trying each height of a cell, and stops at two.
+pub fn solutions(puzzle: Puzzle, start: Marks) -> List<Marks> {
+  marks = settle(puzzle, start) else return []
+  open = marks.find_min_by(cell => if cell.size == 1 { 99 } else { cell.size }) else return []
+  if marks[open].size == 1 { return [marks] }
+  var found = List<Marks>()
+  for height in marks[open] {
+    var tried = copy marks
+    tried[open] = [height]
+    if found.size < 2 { found.append(solutions(puzzle, tried)) }
+  }
+
+  found
+}

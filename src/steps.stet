@@ -1,6 +1,6 @@
 // The steps that an explanation is made of.
 import ./heights { LineMarks }
-import ./puzzle { Clue, Height, Line }
+import ./puzzle { Cell, Clue, Height, Line }
 
 pub type Reason =
   | clue(Clue)          // what this clue says by itself, whatever else is known
@@ -13,3 +13,8 @@ pub data Deduction { line: Line, reason: Reason, before: LineMarks, after: LineM
 
 // A line whose marks and clues leave it no ordering.
 pub data DeadEnd { line: Line, marks: LineMarks }
+
+// Supposes that a cell has a height, and follows that to a dead end, which rules the height out.
+pub data Guess { cell: Cell, height: Height, deductions: List<Deduction>, dead_end: DeadEnd }
+
+pub type Step = deduce(Deduction) | guess(Guess)

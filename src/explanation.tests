@@ -1,0 +1,59 @@
+import random
+import ./model
+import ./puzzle { Clue, Line }
+import ./squares
+
+// Returns a puzzle that has at least one solution, with most of its clues and few of its towers.
+fn random_puzzle(catalog: Catalog, seed: Int) -> Puzzle {
+  var rng = random.new(seed), hints = List<puzzle.Hint>()
+  for hint in puzzle.all_hints(squares.random_grid(catalog, edit rng)) {
+    if rng.chance(if hint is :clue(_) { 0.7 } else { 0.08 }) { hints.push(hint) }
+  }
+
+  Puzzle { size: catalog.size, hints }
+}
+
+// Few random puzzles need a guess. At size 5, the last two of these do.
+const seeds: List<Int> = List.filled_by(40, seed => seed) + [166, 471]
+
+fn is_guess(step: Step) -> Bool { step is :guess(_) }
+
+test "a puzzle is explained only if it has one solution, and guessed only if the model is stuck" {
+  catalog = Catalog(each(3, 4, 5))
+  var explained = 0, guessed = 0
+  for seed in seeds {
+    sample = random_puzzle(catalog, seed)
+    settled = model.settle(sample, model.starting_marks(sample)) else panic("it has a solution")
+    needs_guess = settled.any(marks => marks.size > 1)
+    taken = explain(catalog, sample) else {
+      expect needs_guess
+      continue
+    }
+
+    expect model.solutions(sample, settled).size == 1
+    expect taken.any(step => is_guess(step)) == needs_guess
+    explained += 1
+    guessed += Int(needs_guess)
+  }
+
+  expect explained > 0 and (guessed > 0 or catalog.size < 5)
+}
+
+test "a puzzle with no solution, or with two, isn't explained" {
+  line = Line { direction: :row, index: 0 }
+  clash = [puzzle.Hint.clue(Clue { line, end: :start, count: 1 }), :given(line.cell(0), 1)]
+  expect explain(Catalog(2), Puzzle { size: 2, hints: clash }) is none
+  expect explain(Catalog(2), Puzzle { size: 2, hints: [] }) is none
+}
+
+test "ruling out guesses in any order finishes the same puzzles as the explanation" {
+  catalog = Catalog(5)
+  for seed in seeds {
+    sample = random_puzzle(catalog, seed)
+    var board = Board(catalog, catalog.ordering_count)
+    for hint in sample.hints { board.add(catalog, hint) }
+    expect board.settle(catalog)
+    guessing.rule_out_wrong_guesses(edit board, catalog)
+    expect board.is_full() == (explain(catalog, sample) is not none)
+  }
+}
