@@ -83,11 +83,7 @@ pub fn settle(puzzle: Puzzle, take start: Marks) -> Marks? {
     for line in all_lines(puzzle.size) {
       left = remaining(puzzle, marks, line)
       if left.is_empty() { return none }
-      for at in 0..puzzle.size {
-        marks[place(puzzle.size, line, at)].retain(
-          height => left.any(towers => towers[at] == height)
-        )
-      }
+      keep_supported(edit marks, puzzle.size, line, left)
     }
 
     if marks == before { return marks }
@@ -107,4 +103,69 @@ pub fn solutions(puzzle: Puzzle, start: Marks) -> List<Marks> {
   }
 
   found
+}
+
+// Says whether a reader finishes the puzzle without guessing, by using each clue by itself,
+// singles, and the orderings of any line that has at most max_orderings.
+pub fn finishes_within(puzzle: Puzzle, max_orderings: Int) -> Bool {
+  size = puzzle.size
+  var marks = starting_marks(puzzle)
+  for hint in puzzle.hints {
+    :clue(clue) = hint else continue
+    alone = Puzzle { size, hints: [hint] }
+    keep_supported(edit marks, size, clue.line, remaining(alone, starting_marks(alone), clue.line))
+  }
+
+  loop {
+    before = marks
+    for line in all_lines(size) {
+      use_singles(edit marks, List.filled_by(size, at => place(size, line, at)))
+      left = remaining(puzzle, marks, line)
+      if left.size <= max_orderings { keep_supported(edit marks, size, line, left) }
+    }
+
+    if marks == before { return marks.all(cell => cell.size == 1) }
+  }
+}
+
+// Says whether a reader finishes the puzzle by guessing in cells that have two heights left.
+pub fn finishes_by_guessing(puzzle: Puzzle) -> Bool {
+  var marks = starting_marks(puzzle)
+  loop {
+    marks = settle(puzzle, marks) else return false
+    before = marks
+    for cell, choices in before {
+      if choices.size != 2 { continue }
+      for height in choices {
+        var tried = copy before
+        tried[cell] = [height]
+        if settle(puzzle, tried) is none { marks[cell].retain(other => other != height) }
+      }
+    }
+
+    if marks == before { return marks.all(cell => cell.size == 1) }
+  }
+}
+
+fn use_singles(edit marks: Marks, cells: [Int]) {
+  for height in 1..=cells.size {
+    places = cells.filter(cell => marks[cell].has(height))
+    home = if places.size == 1 {
+      places.first()
+    } else {
+      places.first_where(cell => marks[cell].size == 1)
+    }
+
+    if home is some(found) {
+      for cell in places {
+        marks[cell].retain(other => (other == height) == (cell == found))
+      }
+    }
+  }
+}
+
+fn keep_supported(edit marks: Marks, size: Int, line: Line, left: [List<Int>]) {
+  for at in 0..size {
+    marks[place(size, line, at)].retain(height => left.any(towers => towers[at] == height))
+  }
 }

@@ -22,6 +22,8 @@ pub data Puzzle { size: GridSize, hints: List<Hint> }
 // The heights of the towers, a row at a time.
 pub type Grid = List<List<Height>>
 
+pub fn Puzzle.given_count(self) -> Int { @hints.count(hint => hint is :given(_, _)) }
+
 pub fn Line.cell(self, at: Position) -> Cell {
   match @direction {
     :row => Cell { row: @index, column: at }

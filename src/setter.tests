@@ -1,0 +1,55 @@
+import ./model
+
+// The grades, as README.md gives them.
+fn is_within(sample: Puzzle, level: Difficulty) -> Bool {
+  short = max(sample.size - 2, 1)
+  match level {
+    :easy => model.finishes_within(sample, short)
+    :medium => model.finishes_within(sample, short * short)
+    :hard => model.finishes_within(sample, 1_000_000)
+    :expert => model.finishes_by_guessing(sample)
+  }
+}
+
+fn check_against_model(entry: Entry, wanted: Difficulty) {
+  sample = entry.puzzle
+  expect model.solutions(sample, model.starting_marks(sample))
+    == [entry.solution.flat_map(row => row.map(height => List.filled(1, Int(height))))]
+  expect Difficulty.all.first_where(level => is_within(sample, level)) == wanted
+  for spare in sample.hints {
+    without = Puzzle { ..sample, hints: sample.hints.filter(hint => hint != spare) }
+    expect not is_within(without, wanted)
+  }
+}
+
+test "a puzzle has one solution, the right grade and no spare hint" (
+  seed: Int,
+  wanted: Difficulty,
+  is_larger: Bool,
+) {
+  catalog = Catalog(if is_larger { 5 } else { 4 })
+  var rng = random.new(seed)
+  loop {
+    entry = attempt(catalog, wanted, edit rng) else continue
+    check_against_model(entry, wanted)
+    return
+  }
+}
+
+test "the same holds of the puzzle that's chosen, at size 6" {
+  set_time_limit(120s)
+  wanted = each(Difficulty.all)
+  check_against_model(set_puzzle(Catalog(6), wanted, 1) else panic("no puzzle"), wanted)
+}
+
+test "the smallest sizes only have easy puzzles" {
+  catalog = Catalog(each(1, 2, 3))
+  check_against_model(set_puzzle(catalog, :easy, 1) else panic("no puzzle"), :easy)
+  expect set_puzzle(catalog, :medium, 1) is none
+}
+
+test "a seed repeats its puzzle, and another seed gives another" {
+  catalog = Catalog(5)
+  expect set_puzzle(catalog, :easy, 1) == set_puzzle(catalog, :easy, 1)
+  expect set_puzzle(catalog, :easy, 1) != set_puzzle(catalog, :easy, 2)
+}
