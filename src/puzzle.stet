@@ -24,6 +24,14 @@ pub type Grid = List<List<Height>>
 
 pub fn Puzzle.given_count(self) -> Int { @hints.count(hint => hint is :given(_, _)) }
 
+pub fn Puzzle.clues_of(self, line: Line) -> List<Clue> {
+  @hints.filter_map(hint => if hint is :clue(clue) and clue.line == line {
+    some(clue)
+  } else {
+    none
+  })
+}
+
 pub fn Line.cell(self, at: Position) -> Cell {
   match @direction {
     :row => Cell { row: @index, column: at }

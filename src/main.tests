@@ -1,0 +1,38 @@
+// These tests run the real main on a simulated machine.
+import server/scenarios { CommandResult, run_command }
+
+fn with_tool(scene: fn()) { scenarios.run(main, autostart: false, scene) }
+
+test "the heading gives the size, the grade and the seed" with scenarios {
+  with_tool(() => {
+    expect run_command("--seed 7").stdout.lines()[0]
+      == "Skyline 5 by 5, medium, needs no guesses (seed 7)"
+    expect run_command("-n 4 -d expert --seed -1").stdout.lines()[0]
+      == "Skyline 4 by 4, expert, needs guesses (seed -1)"
+  })
+}
+
+test "a fresh seed is printed, and repeats its puzzle" with scenarios {
+  with_tool(() => {
+    first = run_command("-n 4 -d easy")
+    seed = first.stdout.lines()[0].cut_last(' ').1 else panic("no seed")
+    expect run_command("-n 4 -d easy --seed {seed.trim_suffix(")")}") == first
+  })
+}
+
+test "a wrong option is refused" with scenarios {
+  arguments = each("-n 0", "-n 10", "-n five", "-d tricky", "--seed x", "extra")
+  with_tool(() => {
+    result = run_command(arguments)
+    expect result.exit_code == 2 and result.stdout == "" and result.stderr.starts_with("skyline: ")
+  })
+}
+
+test "a size that's too small for the difficulty is reported" with scenarios {
+  with_tool(() => {
+    expect run_command("-n 2 -d hard") == CommandResult {
+      exit_code: 1,
+      stderr: "skyline: found no hard puzzle of size 2, so try a larger size\n",
+    }
+  })
+}

@@ -1,0 +1,17 @@
+// Lays out what the editor gets: the puzzle and its solution.
+import ./difficulty { Difficulty }
+import ./drawing
+import ./setter { Entry }
+
+pub fn render(entry: Entry, grade: Difficulty, seed: Int) -> Text {
+  size = entry.puzzle.size
+  guesses = if grade.allows_guesses() { "needs guesses" } else { "needs no guesses" }
+  [
+    "Skyline {size} by {size}, {grade}, {guesses} (seed {seed})\n",
+    "Put a tower of each height from 1 to {size} in every row and column. A clue on the\n"
+      + "edge says how many towers are visible from there. Taller ones hide shorter ones.\n",
+    drawing.unsolved(entry.puzzle),
+    "Solution\n",
+    drawing.solved(entry.puzzle, entry.solution),
+  ].join("\n")
+}
