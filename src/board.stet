@@ -87,10 +87,16 @@ pub fn Board.settle(edit self, catalog: Catalog) -> Bool {
   }
 }
 
-// Like `deduce`, but it counts every line first, so the line that it reads really has the fewest
-// orderings. That's slower, and makes a difference to an explanation but not to where it ends.
+// Like `deduce`, but it counts every line first. So it sees a dead end at once, and the line that
+// it reads really has the fewest orderings. That's slower, and gives a simpler way to the same end.
 pub fn Board.deduce_easiest(edit self, catalog: Catalog) -> Progress {
-  for edit state in @lines { state.recount(catalog) }
+  for edit state in @lines {
+    state.recount(catalog)
+    if state.count == 0 {
+      return :dead_end(DeadEnd { line: state.line, marks: state.marks })
+    }
+  }
+
   @deduce(catalog)
 }
 

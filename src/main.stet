@@ -1,6 +1,6 @@
 // skyline [--size N] [--difficulty LEVEL] [--seed N]
 //
-// Sets a tower-height puzzle, and prints it with its solution.
+// Sets a tower-height puzzle, and prints it with its solution and an explanation.
 import cli
 import io
 import ./catalog { Catalog }
@@ -11,7 +11,7 @@ import ./setter
 
 const fresh_seeds = 1_000_000_000  // These are short enough to copy by hand.
 
-// Sets a tower-height puzzle, and prints it with its solution.
+// Sets a tower-height puzzle, and prints it with its solution and an explanation.
 data Options {
   size: GridSize = 5,                // towers on each side
   difficulty: Difficulty = :medium,  // only expert needs guesses
@@ -24,12 +24,13 @@ fn main() -> u8 {
   options = cli.read<Options>("skyline") catch e { return cli.report(e) }
   (size, wanted) = (options.size, options.difficulty)
   seed = options.seed else Random.below(fresh_seeds)
-  entry = setter.set_puzzle(Catalog(size), wanted, seed) else return io.report(
+  catalog = Catalog(size)
+  entry = setter.set_puzzle(catalog, wanted, seed) else return io.report(
     1,
     "skyline: found no {wanted} puzzle of size {size}, so try a larger size",
   )
 
-  io.with_stdout(add => add(page.render(entry, wanted, seed))) catch e {
+  io.with_stdout(add => add(page.render(catalog, entry, wanted, seed))) catch e {
     return io.report(3, "skyline: the output is incomplete: {e}")
   }
 

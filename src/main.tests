@@ -1,5 +1,8 @@
 // These tests run the real main on a simulated machine.
 import server/scenarios { CommandResult, run_command }
+import ./reader
+
+type MiddleSize = Int where 4 <= it <= 6
 
 fn with_tool(scene: fn()) { scenarios.run(main, autostart: false, scene) }
 
@@ -35,4 +38,25 @@ test "a size that's too small for the difficulty is reported" with scenarios {
       stderr: "skyline: found no hard puzzle of size 2, so try a larger size\n",
     }
   })
+}
+
+test "a reader can follow the printed page to its solution" (
+  seed: Int,
+  wanted: Difficulty,
+  size: MiddleSize,
+) with scenarios {
+  with_tool(() => reader.check_page(run_command("-n {size} -d {wanted} --seed {seed}").stdout))
+}
+
+test "and at the small and large sizes" with scenarios {
+  set_time_limit(120s)
+  arguments = each(
+    "-n 1 -d easy",
+    "-n 2 -d easy",
+    "-n 3 -d easy",
+    "-n 7 -d expert",
+    "-n 8 -d hard",
+    "-n 9 -d expert",
+  )
+  with_tool(() => reader.check_page(run_command("{arguments} --seed 1").stdout))
 }

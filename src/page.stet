@@ -1,9 +1,11 @@
-// Lays out what the editor gets: the puzzle and its solution.
+// Lays out what the editor gets: the puzzle, its solution and the explanation.
+import ./catalog { Catalog }
 import ./difficulty { Difficulty }
 import ./drawing
+import ./narration
 import ./setter { Entry }
 
-pub fn render(entry: Entry, grade: Difficulty, seed: Int) -> Text {
+pub fn render(catalog: Catalog, entry: Entry, grade: Difficulty, seed: Int) -> Text {
   size = entry.puzzle.size
   guesses = if grade.allows_guesses() { "needs guesses" } else { "needs no guesses" }
   [
@@ -13,5 +15,9 @@ pub fn render(entry: Entry, grade: Difficulty, seed: Int) -> Text {
     drawing.unsolved(entry.puzzle),
     "Solution\n",
     drawing.solved(entry.puzzle, entry.solution),
+    "Explanation\n",
+    "Mark every height in each empty cell, and cross them out as follows. r2c3 is the\n"
+      + "cell in row 2 and column 3. Orderings read from the left, or from the top.\n",
+    narration.narrate(catalog, entry.puzzle, entry.explanation),
   ].join("\n")
 }
