@@ -96,3 +96,10 @@ pub fn all_hints(grid: Grid) -> List<Hint> {
 
   hints
 }
+
+// An ordering has each height from 1 to size once.
+pub spec fn is_ordering(size: GridSize, towers: [Height]) -> Bool {
+  towers.size == size and every at in 0..size {
+    towers[at] <= size and every other in 0..at { towers[other] != towers[at] }
+  }
+}
