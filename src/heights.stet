@@ -9,9 +9,17 @@ pub type LineMarks = [Heights; max_size]
 
 pub const no_marks: LineMarks = [Heights {}; max_size]
 
-pub fn Heights.only(height: Height) -> Heights { Heights { bits: u16(1) << height } }
+pub fn Heights.only(height: Height) -> Heights {
+  claim every other: Height { result.has(other) == (other == height) }
 
-pub fn Heights.up_to(size: GridSize) -> Heights { Heights { bits: (u16(2) << size) - 2 } }
+  Heights { bits: u16(1) << height }
+}
+
+pub fn Heights.up_to(size: GridSize) -> Heights {
+  claim every height: Height { result.has(height) == (height <= size) }
+
+  Heights { bits: (u16(2) << size) - 2 }
+}
 
 pub fn Heights.has(self, height: Height) -> Bool { (@bits >> height) & 1 == 1 }
 pub fn Heights.count(self) -> Int { @bits.count_ones() }
@@ -46,6 +54,8 @@ pub fn Heights.list(self) -> List<Height> {
 
 // Returns the marks of a line that nothing is known about.
 pub fn blank_line(size: GridSize) -> LineMarks {
+  claim every at in 0..size { result[at] == Heights.up_to(size) }
+
   var marks = no_marks
   for at in 0..size { marks[at] = Heights.up_to(size) }
   marks

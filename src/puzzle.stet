@@ -46,6 +46,10 @@ pub fn lines(size: GridSize) -> List<Line> {
 }
 
 pub fn Line.towers(self, grid: Grid) -> List<Height> {
+  claim every at in 0..min(result.size, max_size) {
+    result[at] == grid[@cell(at).row][@cell(at).column]
+  }
+
   match @direction {
     :row => grid[@index]
     :column => grid.map(row => row[@index])

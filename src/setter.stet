@@ -1,12 +1,14 @@
 // Sets a puzzle: draws a solved grid, and keeps as few of its hints as the difficulty allows.
 import parallel
 import random { Rng }
+import ./audit
 import ./board { Board }
 import ./catalog { Catalog }
 import ./difficulty { Difficulty }
 import ./explanation
 import ./guessing
 import ./puzzle { Grid, Hint, Puzzle }
+import ./solutions
 import ./squares
 import ./steps { Step }
 
@@ -22,6 +24,11 @@ const max_attempts = 4096
 // Returns none if it can't find a puzzle that hard, as happens below size 4. Each attempt has its
 // own stream of random numbers, so the result doesn't depend on the number of cores.
 pub fn set_puzzle(catalog: Catalog, wanted: Difficulty, seed: Int) -> Entry? {
+  claim if result is some(entry) { solutions.is_only_solution(entry.puzzle, entry.solution) }
+  claim if result is some(entry) {
+    every step in entry.explanation { audit.is_sound(entry.puzzle, step) }
+  }
+
   var shortlist = List<Entry>()
   for first in 0..max_attempts by shortlist_size {
     batch = parallel.filled_by(shortlist_size, i => {
@@ -33,7 +40,12 @@ pub fn set_puzzle(catalog: Catalog, wanted: Difficulty, seed: Int) -> Entry? {
     if shortlist.size >= shortlist_size { break }
   }
 
-  shortlist.min_by(entry => (entry.puzzle.hints.size, entry.puzzle.given_count()))
+  best = try shortlist.min_by(entry => (entry.puzzle.hints.size, entry.puzzle.given_count()))
+  if not audit.passes(best.puzzle, best.solution, best.explanation) {
+    panic("the puzzle failed its audit")
+  }
+
+  best
 }
 
 // Returns none if the puzzle turns out easier than it should be.
