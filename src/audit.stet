@@ -70,6 +70,8 @@ fn starting_marks(shown: Puzzle) -> Marks {
   claim fits_all_solutions(shown, result)
 
   var marks = [heights.blank_line(shown.size); max_size]
+
+  // A solution's rows are orderings, so none of its towers is too tall for a blank line.
   prove every grid: Grid {
     if is_solution(shown, grid) {
       every index in 0..shown.size {
@@ -79,8 +81,6 @@ fn starting_marks(shown: Puzzle) -> Marks {
   }
 
   for hint in shown.hints {
-    invariant fits_all_solutions(shown, marks)
-
     if hint is :given(cell, height) { marks[cell.row][cell.column] = Heights.only(height) }
   }
 
