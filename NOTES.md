@@ -13,3 +13,15 @@
 4. A puzzle that's graded as needing no guesses is finished by the printed deductions alone.
 5. A puzzle has the difficulty that the editor asked for: it's no harder, and no easier.
 6. A puzzle is sparse: without any one of its hints, it couldn't be solved at its difficulty.
+
+## Other rules
+- The default is a medium puzzle of size 5.
+- The puzzle is the one with the fewest hints among at least 16 of the right difficulty, or among
+  those that 4,096 attempts give. A tie goes to the one with fewer given towers. It needn't be the
+  sparsest that exists.
+- A seed gives the same puzzle for the same size and difficulty, on any number of cores.
+- An explanation starts with each clue by itself. After that it prefers a placed height or a
+  height's only place, then the line with the fewest orderings, and last the guess that reaches a
+  dead end soonest.
+- A step lists its line's orderings if there are at most 49, and otherwise only counts them.
+- The page is plain ASCII, at most 80 columns wide.
