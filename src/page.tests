@@ -1,0 +1,19 @@
+import ./plain/page as plain_page
+import ./puzzle { GridSize }
+
+type SmallSize = Int where 1 <= it <= 6
+
+fn printed(size: GridSize, wanted: Difficulty, seed: Int) -> Text? {
+  catalog = Catalog(size)
+  render(catalog, try setter.set_puzzle(catalog, wanted, seed), wanted, seed)
+}
+
+test "the page is the plain version's" (size: SmallSize, wanted: Difficulty, seed: Int) {
+  expect printed(size, wanted, seed) == plain_page.printed(size, wanted, seed)
+}
+
+test "and at the large sizes" {
+  set_time_limit(120s)
+  (size, wanted) = each((7, Difficulty.expert), (7, :easy), (8, :hard), (9, :medium))
+  expect printed(size, wanted, 15) == plain_page.printed(size, wanted, 15)
+}

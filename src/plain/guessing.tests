@@ -1,0 +1,65 @@
+// Gets past a board that's stuck, by guessing a height and following it to a dead end.
+//
+// A guess is only made in a cell that has two heights left, and never inside another guess, so a
+// reader can follow it with a pencil.
+import ./board { Board }
+import ./catalog { Catalog }
+import ../heights { Heights }
+import ../puzzle { Cell, Height }
+import ../steps { Deduction, Guess }
+
+// Rules out wrong guesses until the board is full, or none of them reaches a dead end. The board
+// has to be settled, and to have a solution.
+pub fn rule_out_wrong_guesses(edit board: Board, catalog: Catalog) {
+  loop {
+    var progressed = false
+    for (cell, height) in choices(board) {
+      if board.marks(cell).count() != 2 { continue }  // An earlier guess has filled it.
+      var trial = copy board
+      trial.restrict(cell, Heights.only(height))
+      if trial.settle(catalog) { continue }
+      rule_out(edit board, cell, height)
+      if not board.settle(catalog) { panic("a board that has a solution reached a dead end") }
+      progressed = true
+    }
+
+    if not progressed { return }
+  }
+}
+
+// Returns the guess that reaches a dead end in the fewest deductions. The board has to be settled.
+pub fn shortest_wrong_guess(board: Board, catalog: Catalog) -> Guess? {
+  choices(board)
+    .filter_map(((cell, height)) => follow(board, catalog, cell, height))
+    .min_by(guess => guess.deductions.size)
+}
+
+pub fn rule_out(edit board: Board, cell: Cell, height: Height) {
+  board.restrict(cell, board.marks(cell).without(Heights.only(height)))
+}
+
+fn choices(board: Board) -> List<(Cell, Height)> {
+  var found = List<(Cell, Height)>()
+  for row in 0..board.size {
+    for column in 0..board.size {
+      cell = Cell { row, column }
+      marks = board.marks(cell)
+      if marks.count() == 2 { marks.for_each(height => found.push((cell, height))) }
+    }
+  }
+
+  found
+}
+
+// Returns none if the guess doesn't lead to a dead end.
+fn follow(board: Board, catalog: Catalog, cell: Cell, height: Height) -> Guess? {
+  var trial = copy board, deductions = List<Deduction>()
+  trial.restrict(cell, Heights.only(height))
+  loop {
+    match trial.deduce_easiest(catalog) {
+      :deduced(deduction) => deductions.push(deduction)
+      :dead_end(dead_end) => return Guess { cell, height, deductions, dead_end }
+      :stuck => return none
+    }
+  }
+}
