@@ -1,6 +1,5 @@
 // Grades a puzzle by the hardest step that it needs.
 import ./puzzle { GridSize }
-import ./steps { Step }
 
 pub type Difficulty = easy | medium | hard | expert
 
@@ -15,13 +14,9 @@ pub fn Difficulty.max_orderings(self, size: GridSize) -> Size {
   }
 }
 
-pub fn grade(size: GridSize, explanation: [Step]) -> Difficulty {
-  var longest = 0
-  for step in explanation {
-    :deduce(deduction) = step else return :expert
-    if deduction.reason is :orderings(count) { longest = max(longest, count) }
-  }
-
-  if longest <= Difficulty.easy.max_orderings(size) { return :easy }
-  if longest <= Difficulty.medium.max_orderings(size) { :medium } else { :hard }
+pub table Difficulty.easier(self) -> Difficulty? {
+  :easy   => none
+  :medium => :easy
+  :hard   => :medium
+  :expert => :hard
 }

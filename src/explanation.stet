@@ -2,11 +2,11 @@
 import ./board { Board }
 import ./catalog { Catalog }
 import ./guessing
-import ./puzzle { Puzzle }
+import ./puzzle { Grid, Puzzle }
 import ./steps { Step }
 
-// Returns none if the steps can't finish the puzzle.
-pub fn explain(catalog: Catalog, puzzle: Puzzle) -> List<Step>? {
+// Returns none if the steps can't finish the puzzle. The solution only saves trying right guesses.
+pub fn explain(catalog: Catalog, puzzle: Puzzle, solution: Grid) -> List<Step>? {
   require catalog.size == puzzle.size
 
   var board = Board(catalog, catalog.ordering_count), taken = List<Step>()
@@ -28,7 +28,7 @@ pub fn explain(catalog: Catalog, puzzle: Puzzle) -> List<Step>? {
       :dead_end(_) => return none
       :stuck => {
         if board.is_full() { return taken }
-        guess = try guessing.shortest_wrong_guess(board, catalog)
+        guess = try guessing.shortest_wrong_guess(board, catalog, solution)
         guessing.rule_out(edit board, guess.cell, guess.height)
         taken.push(:guess(guess))
       }

@@ -3,14 +3,15 @@ import ./model
 import ./puzzle { Clue, Line }
 import ./squares
 
-// Returns a puzzle that has at least one solution, with most of its clues and few of its towers.
-fn random_puzzle(catalog: Catalog, seed: Int) -> Puzzle {
+// Returns a puzzle that has most of its clues and few of its towers, and one of its solutions.
+fn random_puzzle(catalog: Catalog, seed: Int) -> (Puzzle, Grid) {
   var rng = random.new(seed), hints = List<puzzle.Hint>()
-  for hint in puzzle.all_hints(squares.random_grid(catalog, edit rng)) {
+  solution = squares.random_grid(catalog, edit rng)
+  for hint in puzzle.all_hints(solution) {
     if rng.chance(if hint is :clue(_) { 0.7 } else { 0.08 }) { hints.push(hint) }
   }
 
-  Puzzle { size: catalog.size, hints }
+  (Puzzle { size: catalog.size, hints }, solution)
 }
 
 // Few random puzzles need a guess. At size 5, the last two of these do.
@@ -22,10 +23,10 @@ test "a puzzle is explained only if it has one solution, and guessed only if the
   catalog = Catalog(each(3, 4, 5))
   var explained = 0, guessed = 0
   for seed in seeds {
-    sample = random_puzzle(catalog, seed)
+    (sample, solution) = random_puzzle(catalog, seed)
     settled = model.settle(sample, model.starting_marks(sample)) else panic("it has a solution")
     needs_guess = settled.any(marks => marks.size > 1)
-    taken = explain(catalog, sample) else {
+    taken = explain(catalog, sample, solution) else {
       expect needs_guess
       continue
     }
@@ -42,18 +43,18 @@ test "a puzzle is explained only if it has one solution, and guessed only if the
 test "a puzzle with no solution, or with two, isn't explained" {
   line = Line { direction: :row, index: 0 }
   clash = [puzzle.Hint.clue(Clue { line, end: :start, count: 1 }), :given(line.cell(0), 1)]
-  expect explain(Catalog(2), Puzzle { size: 2, hints: clash }) is none
-  expect explain(Catalog(2), Puzzle { size: 2, hints: [] }) is none
+  expect explain(Catalog(2), Puzzle { size: 2, hints: clash }, [[1, 2], [2, 1]]) is none
+  expect explain(Catalog(2), Puzzle { size: 2, hints: [] }, [[1, 2], [2, 1]]) is none
 }
 
 test "ruling out guesses in any order finishes the same puzzles as the explanation" {
   catalog = Catalog(5)
   for seed in seeds {
-    sample = random_puzzle(catalog, seed)
+    (sample, solution) = random_puzzle(catalog, seed)
     var board = Board(catalog, catalog.ordering_count)
     for hint in sample.hints { board.add(catalog, hint) }
     expect board.settle(catalog)
-    guessing.rule_out_wrong_guesses(edit board, catalog)
-    expect board.is_full() == (explain(catalog, sample) is not none)
+    guessing.rule_out_wrong_guesses(edit board, catalog, solution)
+    expect board.is_full() == (explain(catalog, sample, solution) is not none)
   }
 }

@@ -5,15 +5,15 @@
 import ./board { Board }
 import ./catalog { Catalog }
 import ./heights { Heights }
-import ./puzzle { Cell, Height }
+import ./puzzle { Cell, Grid, Height }
 import ./steps { Deduction, Guess }
 
 // Rules out wrong guesses until the board is full, or none of them reaches a dead end. The board
 // has to be settled, and to have a solution.
-pub fn rule_out_wrong_guesses(edit board: Board, catalog: Catalog) {
+pub fn rule_out_wrong_guesses(edit board: Board, catalog: Catalog, solution: Grid) {
   loop {
     var progressed = false
-    for (cell, height) in choices(board) {
+    for (cell, height) in wrong_choices(board, solution) {
       if board.marks(cell).count() != 2 { continue }  // An earlier guess has filled it.
       var trial = copy board
       trial.restrict(cell, Heights.only(height))
@@ -28,8 +28,8 @@ pub fn rule_out_wrong_guesses(edit board: Board, catalog: Catalog) {
 }
 
 // Returns the guess that reaches a dead end in the fewest deductions. The board has to be settled.
-pub fn shortest_wrong_guess(board: Board, catalog: Catalog) -> Guess? {
-  choices(board)
+pub fn shortest_wrong_guess(board: Board, catalog: Catalog, solution: Grid) -> Guess? {
+  wrong_choices(board, solution)
     .filter_map(((cell, height)) => follow(board, catalog, cell, height))
     .min_by(guess => guess.deductions.size)
 }
@@ -38,13 +38,15 @@ pub fn rule_out(edit board: Board, cell: Cell, height: Height) {
   board.restrict(cell, board.marks(cell).without(Heights.only(height)))
 }
 
-fn choices(board: Board) -> List<(Cell, Height)> {
+// The solution's own height can't lead to a dead end, so it isn't tried.
+fn wrong_choices(board: Board, solution: Grid) -> List<(Cell, Height)> {
   var found = List<(Cell, Height)>()
   for row in 0..board.size {
     for column in 0..board.size {
       cell = Cell { row, column }
       marks = board.marks(cell)
-      if marks.count() == 2 { marks.for_each(height => found.push((cell, height))) }
+      wrong = marks.without(Heights.only(solution[row][column]))
+      if marks.count() == 2 and wrong.single() is some(height) { found.push((cell, height)) }
     }
   }
 

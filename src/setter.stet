@@ -14,6 +14,9 @@ import ./steps { Step }
 
 pub data Entry { puzzle: Puzzle, solution: Grid, explanation: List<Step> }
 
+// A puzzle that hasn't been explained, since only the one that's chosen needs to be.
+data Draft { puzzle: Puzzle, solution: Grid }
+
 // The puzzle is the sparsest of at least this many.
 const shortlist_size = 16
 
@@ -29,18 +32,19 @@ pub fn set_puzzle(catalog: Catalog, wanted: Difficulty, seed: Int) -> Entry? {
     every step in entry.explanation { audit.is_sound(entry.puzzle, step) }
   }
 
-  var shortlist = List<Entry>()
+  var shortlist = List<Draft>()
   for first in 0..max_attempts by shortlist_size {
     batch = parallel.filled_by(shortlist_size, i => {
       var rng = random.stream(seed, first + i)
       attempt(catalog, wanted, edit rng)
     })
 
-    shortlist.append(batch.filter_map(entry => entry))
+    shortlist.append(batch.filter_map(draft => draft))
     if shortlist.size >= shortlist_size { break }
   }
 
-  best = try shortlist.min_by(entry => (entry.puzzle.hints.size, entry.puzzle.given_count()))
+  sparsest = try shortlist.min_by(draft => (draft.puzzle.hints.size, draft.puzzle.given_count()))
+  best = explained(catalog, sparsest)
   if not audit.passes(best.puzzle, best.solution, best.explanation) {
     panic("the puzzle failed its audit")
   }
@@ -48,8 +52,14 @@ pub fn set_puzzle(catalog: Catalog, wanted: Difficulty, seed: Int) -> Entry? {
   best
 }
 
+fn explained(catalog: Catalog, draft: Draft) -> Entry {
+  taken = explanation.explain(catalog, draft.puzzle, draft.solution)
+    else panic("the hints were chosen to finish it")
+  Entry { puzzle: draft.puzzle, solution: draft.solution, explanation: taken }
+}
+
 // Returns none if the puzzle turns out easier than it should be.
-fn attempt(catalog: Catalog, wanted: Difficulty, edit rng: Rng) -> Entry? {
+fn attempt(catalog: Catalog, wanted: Difficulty, edit rng: Rng) -> Draft? {
   solution = squares.random_grid(catalog, edit rng)
   all_hints = puzzle.all_hints(solution)
 
@@ -59,11 +69,20 @@ fn attempt(catalog: Catalog, wanted: Difficulty, edit rng: Rng) -> Entry? {
   candidates.sort_by(hint => hint is :given(_, _))
 
   blank = Board(catalog, wanted.max_orderings(catalog.size))
-  needed = needed_hints(catalog, wanted, blank, [], candidates)
-  sparse = Puzzle { size: catalog.size, hints: all_hints.filter(hint => needed.has(hint)) }
-  taken = explanation.explain(catalog, sparse) else panic("the hints were chosen to finish it")
-  if difficulty.grade(catalog.size, taken) != wanted { return none }
-  Entry { puzzle: sparse, solution, explanation: taken }
+  needed = needed_hints(catalog, wanted, solution, blank, [], candidates)
+  if wanted.easier() is some(level) and is_finished_at(catalog, level, needed) { return none }
+  hints = all_hints.filter(hint => needed.has(hint))
+  Draft { puzzle: Puzzle { size: catalog.size, hints }, solution }
+}
+
+// A deduction that's open to a reader stays open until it's made, so their order doesn't matter.
+// The explanation always takes the easiest step, and so stays within any level that finishes.
+fn is_finished_at(catalog: Catalog, level: Difficulty, hints: [Hint]) -> Bool {
+  require not level.allows_guesses()
+
+  var board = Board(catalog, level.max_orderings(catalog.size))
+  for hint in hints { board.add(catalog, hint) }
+  board.settle(catalog) and board.is_full()
 }
 
 // Returns the candidates that the board needs besides the added hints, with none to spare. All of
@@ -75,6 +94,7 @@ fn attempt(catalog: Catalog, wanted: Difficulty, edit rng: Rng) -> Entry? {
 fn needed_hints(
   catalog: Catalog,
   wanted: Difficulty,
+  solution: Grid,
   take start: Board,
   added: [Hint],
   candidates: [Hint],
@@ -82,11 +102,14 @@ fn needed_hints(
   var board = start
   for hint in added { board.add(catalog, hint) }
   if not board.settle(catalog) { panic("the hints of a solved grid reached a dead end") }
-  if wanted.allows_guesses() { guessing.rule_out_wrong_guesses(edit board, catalog) }
+  if wanted.allows_guesses() {
+    guessing.rule_out_wrong_guesses(edit board, catalog, solution)
+  }
+
   if board.is_full() { return [] }
   if candidates.size == 1 { return copy candidates }
 
   (early, late) = (candidates[..candidates.size / 2], candidates[candidates.size / 2..])
-  needed_late = needed_hints(catalog, wanted, board, early, late)
-  needed_hints(catalog, wanted, board, needed_late, early) + needed_late
+  needed_late = needed_hints(catalog, wanted, solution, board, early, late)
+  needed_hints(catalog, wanted, solution, board, needed_late, early) + needed_late
 }

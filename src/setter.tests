@@ -30,8 +30,8 @@ test "a puzzle has one solution, the right grade and no spare hint" (
   catalog = Catalog(if is_larger { 5 } else { 4 })
   var rng = random.new(seed)
   loop {
-    entry = attempt(catalog, wanted, edit rng) else continue
-    check_against_model(entry, wanted)
+    draft = attempt(catalog, wanted, edit rng) else continue
+    check_against_model(explained(catalog, draft), wanted)
     return
   }
 }
