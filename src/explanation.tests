@@ -6,7 +6,7 @@ import ./squares
 // Returns a puzzle that has most of its clues and few of its towers, and one of its solutions.
 fn random_puzzle(catalog: Catalog, seed: Int) -> (Puzzle, Grid) {
   var rng = random.new(seed), hints = List<puzzle.Hint>()
-  solution = squares.random_grid(catalog, edit rng)
+  solution = squares.random_grid(catalog.size, edit rng)
   for hint in puzzle.all_hints(solution) {
     if rng.chance(if hint is :clue(_) { 0.7 } else { 0.08 }) { hints.push(hint) }
   }

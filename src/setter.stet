@@ -60,7 +60,7 @@ fn explained(catalog: Catalog, draft: Draft) -> Entry {
 
 // Returns none if the puzzle turns out easier than it should be.
 fn attempt(catalog: Catalog, wanted: Difficulty, edit rng: Rng) -> Draft? {
-  solution = squares.random_grid(catalog, edit rng)
+  solution = squares.random_grid(catalog.size, edit rng)
   all_hints = puzzle.all_hints(solution)
 
   // The clues go first, since earlier hints are the likelier to be kept.

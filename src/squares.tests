@@ -1,15 +1,25 @@
+import ./plain/catalog { Catalog }
+import ./plain/squares as plain_squares
+
 test "each row and column has every height once" {
-  catalog = Catalog(each(1..=8))
-  all_heights: List<puzzle.Height> = List.filled_by(catalog.size, at => at + 1)
+  size = each(1..=8)
+  all_heights: List<Height> = List.filled_by(size, at => at + 1)
   var rng = random.new(1)
   for _ in 0..10 {
-    grid = random_grid(catalog, edit rng)
-    for line in puzzle.lines(catalog.size) { expect line.towers(grid).sorted() == all_heights }
+    grid = random_grid(size, edit rng)
+    for line in puzzle.lines(size) { expect line.towers(grid).sorted() == all_heights }
   }
 }
 
 test "all 576 grids of size 4 turn up" {
-  catalog = Catalog(4)
   var rng = random.new(1)
-  expect Set.of(List.filled_by(8000, _ => random_grid(catalog, edit rng))).size == 576
+  expect Set.of(List.filled_by(8000, _ => random_grid(4, edit rng))).size == 576
+}
+
+test "it draws the grids that the plain version does" {
+  catalog = Catalog(each(1..=9))
+  var rng = random.new(2), plain_rng = random.new(2)
+  for _ in 0..10 {
+    expect random_grid(catalog.size, edit rng) == plain_squares.random_grid(catalog, edit plain_rng)
+  }
 }
