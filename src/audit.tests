@@ -1,10 +1,7 @@
-import ./catalog { Catalog }
 import ./puzzle { Clue, Hint }
 import ./setter { Entry }
 
-fn sample() -> Entry {
-  setter.set_puzzle(Catalog(5), :expert, 3) else panic("no puzzle")
-}
+fn sample() -> Entry { setter.set_puzzle(5, :expert, 3) else panic("no puzzle") }
 
 test "an explanation that stops early is refused" {
   entry = sample()

@@ -1,19 +1,18 @@
-// A puzzle that's being solved: each cell's pencil marks, and each line's remaining orderings.
+// A puzzle that's being solved: each cell's pencil marks, and each line's clues.
 //
 // A deduction narrows one line, and so the marks of the lines that cross it. Those are then looked
 // at again, until nothing changes.
-import ./catalog { Catalog }
 import ./heights { Heights, LineMarks }
-import ./orderings { Orderings }
 import ./puzzle { Cell, Clue, GridSize, Hint, Line }
+import ./readings { Clues }
 import ./singles
 import ./steps { DeadEnd, Deduction }
 
 type LineState {
   line: Line,
   marks: LineMarks,
-  orderings: Orderings,  // narrowed to the marks only when it's needed, which batches the work
-  count: Size,           // of the orderings, as they stand
+  clues: Clues = [0, 0],
+  count: Size = Size.largest(),  // of the orderings, when they were last counted
 }
 
 // Each cell's marks are held twice, by its row and by its column. Bit i of a mask is lines[i].
@@ -28,12 +27,9 @@ pub type Board {
 
 pub type Progress = deduced(Deduction) | dead_end(DeadEnd) | stuck
 
-pub fn Board.new(catalog: Catalog, max_orderings: Size) -> Board {
-  marks = heights.blank_line(catalog.size)
-  orderings = Orderings.all(catalog)
-  lines = puzzle.lines(catalog.size)
-    .map(line => LineState { line, marks, orderings, count: catalog.ordering_count })
-  Board { size: catalog.size, max_orderings, lines }
+pub fn Board.new(size: GridSize, max_orderings: Size) -> Board {
+  lines = puzzle.lines(size).map(line => LineState { line, marks: heights.blank_line(size) })
+  Board { size, max_orderings, lines }
 }
 
 pub fn Board.marks(self, cell: Cell) -> Heights { @lines[cell.row].marks[cell.column] }
@@ -42,23 +38,21 @@ pub fn Board.is_full(self) -> Bool {
   @lines[..@size].all(row => row.marks[..@size].all(marks => marks.count() == 1))
 }
 
-pub fn Board.add(edit self, catalog: Catalog, hint: Hint) {
+pub fn Board.add(edit self, hint: Hint) {
   match hint {
-    :clue(clue) => _ = @add_clue(catalog, clue)
+    :clue(clue) => _ = @add_clue(clue)
     :given(cell, height) => @restrict(cell, Heights.only(height))
   }
 }
 
 // Also makes the deduction that follows from the clue by itself, if that removes anything.
-pub fn Board.add_clue(edit self, catalog: Catalog, clue: Clue) -> Deduction? {
+pub fn Board.add_clue(edit self, clue: Clue) -> Deduction? {
   slot = @slot(clue.line)
-  edit state = @lines[slot]
-  state.orderings.keep_clue(catalog, clue.end, clue.count)
-  state.count = state.orderings.count()
+  @lines[slot].clues[Int(clue.end)] = u8(clue.count)
   @unstudied |= u32(1) << slot
 
   before = @lines[slot].marks
-  var after = catalog.allowed_by(clue.end, clue.count)
+  var after = heights.to_marks(readings.allowed_by(@size, clue.end, clue.count))
   for at, marks in before { after[at] = after[at].within(marks) }
   if after == before { return none }
   @apply(Deduction { line: clue.line, reason: :clue(clue), before, after })
@@ -77,9 +71,9 @@ pub fn Board.restrict(edit self, cell: Cell, allowed: Heights) {
 }
 
 // Makes deductions until nothing changes, and returns false if they reach a dead end.
-pub fn Board.settle(edit self, catalog: Catalog) -> Bool {
+pub fn Board.settle(edit self) -> Bool {
   loop {
-    match @deduce(catalog) {
+    match @deduce() {
       :deduced(_) => {}
       :dead_end(_) => return false
       :stuck => return true
@@ -89,20 +83,20 @@ pub fn Board.settle(edit self, catalog: Catalog) -> Bool {
 
 // Like `deduce`, but it counts every line first. So it sees a dead end at once, and the line that
 // it reads really has the fewest orderings. That's slower, and gives a simpler way to the same end.
-pub fn Board.deduce_easiest(edit self, catalog: Catalog) -> Progress {
+pub fn Board.deduce_easiest(edit self) -> Progress {
   for edit state in @lines {
-    state.recount(catalog)
+    state.recount(@size)
     if state.count == 0 {
       return :dead_end(DeadEnd { line: state.line, marks: state.marks })
     }
   }
 
-  @deduce(catalog)
+  @deduce()
 }
 
 // Makes one deduction. Singles come first, and then the line that had the fewest orderings when it
 // was last counted.
-fn Board.deduce(edit self, catalog: Catalog) -> Progress {
+fn Board.deduce(edit self) -> Progress {
   while @take_unscanned() is some(slot) {
     (line, before) = (@lines[slot].line, @lines[slot].marks)
     match singles.scan(@size, before) {
@@ -114,17 +108,16 @@ fn Board.deduce(edit self, catalog: Catalog) -> Progress {
 
   while @shortest_unstudied() is some(slot) {
     @unstudied &= ~(u32(1) << slot)
-    @lines[slot].recount(catalog)
+    @lines[slot].recount(@size)
     (line, before, count) = (@lines[slot].line, @lines[slot].marks, @lines[slot].count)
     if count == 0 { return :dead_end(DeadEnd { line, marks: before }) }
     if count > @max_orderings { continue }
-    after = @lines[slot].orderings.supported(catalog)
+    after = @lines[slot].supported(@size)
     if after == before { continue }
 
     deduction = @apply(Deduction { line, reason: :orderings(count), before, after })
 
     // No ordering had the heights that went, so this line has nothing more to give.
-    @lines[slot].orderings.note_supported(after)
     @unstudied &= ~(u32(1) << slot)
     return :deduced(deduction)
   }
@@ -132,9 +125,12 @@ fn Board.deduce(edit self, catalog: Catalog) -> Progress {
   :stuck
 }
 
-fn LineState.recount(edit self, catalog: Catalog) {
-  @orderings.keep_marks(catalog, @marks)
-  @count = @orderings.count()
+fn LineState.recount(edit self, size: GridSize) {
+  @count = readings.of_size(size).count(@clues, heights.to_bits(@marks), Size.largest())
+}
+
+simd fn LineState.supported(self, size: GridSize) -> LineMarks {
+  heights.to_marks(readings.of_size(size).supported(@clues, heights.to_bits(@marks)))
 }
 
 fn Board.apply(edit self, deduction: Deduction) -> Deduction {

@@ -24,13 +24,12 @@ fn shrink(hint: Hint, size: GridSize) -> Hint {
 
 // The hints often contradict each other, which tries the dead ends too.
 test "after each hint, it settles where the model does" (size: SmallSize, hints: List<Hint>) {
-  catalog = Catalog(size)
-  var board = Board(catalog, catalog.ordering_count), so_far = Puzzle { size, hints: [] }
+  var board = Board(size, Size.largest()), so_far = Puzzle { size, hints: [] }
   for hint in hints.first_items(10) {
     so_far.hints.push(shrink(hint, size))
-    board.add(catalog, shrink(hint, size))
+    board.add(shrink(hint, size))
     expected = model.settle(so_far, model.starting_marks(so_far))
-    expect board.settle(catalog) == (expected is not none)
+    expect board.settle() == (expected is not none)
     marks = expected else return
     expect board.plain_marks() == marks
     expect board.is_full() == marks.all(cell => cell.size == 1)
@@ -39,11 +38,11 @@ test "after each hint, it settles where the model does" (size: SmallSize, hints:
 
 test "a line with too many orderings is left alone" {
   (max_orderings, expected) = each((1, "[1, 2, 3]"), (2, "[3]"))
-  catalog = Catalog(4)
-  var board = Board(catalog, max_orderings)
+  size = 4
+  var board = Board(size, max_orderings)
   line = Line { direction: :row, index: 0 }
-  board.add(catalog, :clue(Clue { line, end: :start, count: 2 }))
-  board.add(catalog, :given(line.cell(3), 4))
-  expect board.settle(catalog)
+  board.add(:clue(Clue { line, end: :start, count: 2 }))
+  board.add(:given(line.cell(3), 4))
+  expect board.settle()
   expect "{board.marks(line.cell(0)).list()}" == expected
 }

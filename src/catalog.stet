@@ -1,109 +1,116 @@
-// Ranks all the orderings of a line, and holds a bitset over those ranks for each clue and for each
-// height in each cell. Ranks follow dictionary order, and rank r is bit r % 64 of word r / 64.
-import ./heights { Heights, LineMarks }
-import ./puzzle { End, GridSize, Height, Position, count_visible, max_size }
+// Ranks all the orderings of a line of eight, and holds a bitset over those ranks for each clue and
+// for each cell's marks. src/readings.stet fits the other sizes to this one.
+//
+// An ordering is read from the end that its tallest tower is nearer to. It's then a choice of four
+// heights for the near half, an arrangement of those, and an arrangement of the far half. A block
+// is a run of ranks that share the choice. Within a block, each clue and each mark puts separate
+// conditions on the two halves, so a bitset is stored as its two factors: an ordering is in it if
+// its near arrangement's bit and its far arrangement's bit are both set. That takes 384 bytes, and
+// an intersection is still an `&`.
+import arrays
+import ./puzzle { Height, count_visible }
 
-pub type Bitset = List<u64>
+pub const line_size = 8
+pub const block_count = 56
 
-pub type Catalog {
-  pub readonly size: GridSize,
-  pub readonly ordering_count: Size,
-  by_tower: List<Bitset>,
-  by_clue: List<Bitset>,
-  allowed_by_clue: List<LineMarks>,
+pub type Half = near | far
+pub type Arrangement = Int where 0 <= it < 24
+pub type BlockNumber = Int where 0 <= it < block_count
+pub data Rank { block: BlockNumber, near: Arrangement, far: Arrangement }
+
+// Has four words for the near half, and then four for the far half. Bit b of a word is block b.
+pub type Row = [u64; 8]
+
+// Arrangement a of the near half is word a % 4 of row a / 4, and the far half's is four words on.
+pub type Bitset = [Row; 6]
+
+// How many towers a clue sees, or 0 if there's no clue.
+pub type Count = u8 where it <= 9
+
+// A half's cells are counted from its own end of the line, and its heights' levels from the lowest.
+// Arrangement a gives cell c the level (a % 4) ^ swaps[a / 4][c]. So the four arrangements of a row
+// give a cell each level once, and a shuffle of four words lines the levels up with them.
+pub const swaps: [[u8; 4]; 6] = [
+  [0, 1, 2, 3],
+  [0, 1, 3, 2],
+  [0, 2, 1, 3],
+  [0, 2, 3, 1],
+  [0, 3, 1, 2],
+  [0, 3, 2, 1],
+]
+
+// The far clue also sees some towers of the near half, so each number of those has its own block.
+data Block { halves: [[Height; 4]; 2], seen_across: Int }
+
+const blocks = all_blocks()
+
+// For a half and a cell's marks, word l has the blocks in which level l is marked. Bit h - 1 of the
+// marks stands for height h.
+pub const by_marks: [[[u64; 4]; 256]; 2] = arrays.filled_by(
+  half => arrays.filled_by(
+    marks => arrays.filled_by(
+      level => blocks_where(block => (marks >> (block.halves[half][level] - 1)) & 1 == 1)
+    )
+  )
+)
+
+// Row [l][n] has the blocks in which a half's level l is the height l + n + 1.
+pub const by_level: [[Row; 5]; 4] = arrays.filled_by(
+  level => arrays.filled_by(
+    step => arrays.filled_by(
+      word => blocks_where(block => block.halves[word / 4][level] == level + step + 1)
+    )
+  )
+)
+
+pub const by_near_clue: [Bitset; 10] = arrays.filled_by(
+  count => bitset_where(
+    (_, half, towers) => half is :far or count == 0 or count_visible(towers, :start) == count
+  )
+)
+
+// With no far clue, only the first block of each choice is used, so no ordering is in a set twice.
+pub const by_far_clue: [Bitset; 10] = arrays.filled_by(
+  count => bitset_where((block, half, towers) => match half {
+    _ if count == 0 => block.seen_across == 1
+    :near => count_visible(towers.filter(h => h > block.halves[1][3]), :finish) == block.seen_across
+    :far => count_visible(towers, :start) + block.seen_across == count
+  })
+)
+
+// Returns the near half's towers and then the far half's, each from its own end of the line.
+pub fn ordering(rank: Rank) -> [Height; line_size] {
+  block = blocks[rank.block]
+  (near, far) = (arranged(block.halves[0], rank.near), arranged(block.halves[1], rank.far))
+  arrays.filled_by(at => if at < 4 { near[at] } else { far[at - 4] })
 }
 
-pub fn Catalog.new(size: GridSize) -> Catalog {
-  ordering_count = factorial(size)
-  empty = List.filled(ordering_count.ceil_div(64), u64(0))
-  var by_tower = List.filled(max_size * max_size, empty), by_clue = List.filled(2 * max_size, empty)
-  var towers: List<Height> = List.filled_by(size, at => at + 1)
-  for rank in 0..ordering_count {
-    (word, bit) = (rank / 64, u64(1) << (rank % 64))
-    for at, height in towers { by_tower[tower_slot(at, height)][word] |= bit }
-    by_clue[clue_slot(:start, count_visible(towers, :start))][word] |= bit
-    by_clue[clue_slot(:finish, count_visible(towers, :finish))][word] |= bit
-    advance(edit towers)
+inline fn arranged(levels: [Height; 4], arrangement: Arrangement) -> [Height; 4] {
+  arrays.filled_by(cell => levels[(arrangement % 4) ^ Int(swaps[arrangement / 4][cell])])
+}
+
+fn all_blocks() -> [Block; block_count] {
+  var found = List<Block>()
+  all: List<Height> = List.filled_by(line_size, at => at + 1)
+  for choice in 1 << (line_size - 1)..1 << line_size {
+    if choice.count_ones() != 4 { continue }
+    near = all.filter(height => (choice >> (height - 1)) & 1 == 1)
+    far = all.filter(height => not near.has(height))
+    halves: [[Height; 4]; 2] = [arrays.filled_by(l => near[l]), arrays.filled_by(l => far[l])]
+    for seen_across in 1..=line_size - far[3] { found.push(Block { halves, seen_across }) }
   }
 
-  allowed_by_clue = by_clue.map(fitting => heights_in(fitting, by_tower, size))
-  Catalog { size, ordering_count, by_tower, by_clue, allowed_by_clue }
+  arrays.filled_by(number => found[number])
 }
 
-// Returns the orderings that have this height at this position.
-pub fn Catalog.with_tower(self, at: Position, height: Height) -> [u64] {
-  @by_tower[tower_slot(at, height)]
+fn blocks_where(test: fn(Block) -> Bool) -> u64 {
+  var word: u64 = 0
+  for number, block in blocks { word |= u64(Int(test(block))) << number }
+  word
 }
 
-// Returns the orderings in which this many towers are visible from this end.
-pub fn Catalog.with_clue(self, end: End, count: Int) -> [u64] {
-  require 1 <= count <= max_size
-
-  @by_clue[clue_slot(end, count)]
-}
-
-// Returns the heights that a clue leaves possible in a line that nothing else is known about.
-pub fn Catalog.allowed_by(self, end: End, count: Int) -> LineMarks {
-  require 1 <= count <= max_size
-
-  @allowed_by_clue[clue_slot(end, count)]
-}
-
-// Returns the ordering that has this rank, by reading the rank in the factorial number system.
-pub fn Catalog.ordering(self, rank: Size) -> List<Height> {
-  require rank < @ordering_count
-
-  var unused: List<Height> = List.filled_by(@size, at => at + 1)
-  var towers = List<Height>(), rest = rank
-  while not unused.is_empty() {
-    per_choice = factorial(unused.size - 1)
-    towers.push(unused.remove(rest / per_choice))
-    rest %= per_choice
-  }
-
-  towers
-}
-
-// Returns the heights that each cell has in at least one of these orderings.
-fn heights_in(orderings: [u64], by_tower: [Bitset], size: GridSize) -> LineMarks {
-  var marks = heights.no_marks
-  for at in 0..size {
-    for height in 1..=size {
-      if overlap(orderings, by_tower[tower_slot(at, height)]) {
-        marks[at] = marks[at].union(Heights.only(height))
-      }
-    }
-  }
-
-  marks
-}
-
-simd fn overlap(a: [u64], b: [u64]) -> Bool {
-  require a.size == b.size
-
-  for i, word in a {
-    if word & b[i] != 0 { return true }
-  }
-
-  false
-}
-
-fn tower_slot(at: Position, height: Height) -> Int { at * max_size + height - 1 }
-fn clue_slot(end: End, count: Int) -> Int { Int(end) * max_size + count - 1 }
-
-fn factorial(n: Int) -> Int {
-  var product = 1
-  for factor in 2..=n { product *= factor }
-  product
-}
-
-// Steps to the next ordering in dictionary order. The last one is left as it is.
-fn advance(edit towers: [Height]) {
-  var tail = towers.size - 1
-  while tail > 0 and towers[tail - 1] > towers[tail] { tail -= 1 }
-  if tail == 0 { return }
-  var successor = towers.size - 1
-  while towers[successor] < towers[tail - 1] { successor -= 1 }
-  towers.swap(tail - 1, successor)
-  towers[tail..].reverse()
+fn bitset_where(test: fn(Block, Half, [Height]) -> Bool) -> Bitset {
+  arrays.filled_by(row => arrays.filled_by(word => blocks_where(block => {
+    test(block, Half.all[word / 4], arranged(block.halves[word / 4], 4 * row + word % 4))
+  })))
 }

@@ -1,41 +1,36 @@
 import ./model
 
-fn has_rank(bitset: [u64], rank: Size) -> Bool { (bitset[rank / 64] >> (rank % 64)) & 1 == 1 }
-fn count_ranks(bitset: [u64]) -> Int { bitset.sum(word => word.count_ones()) }
-
-test "each bitset holds just the orderings that it stands for" {
-  size = each(1..=6)
-  catalog = Catalog(size)
-  expected = model.orderings(size)
-  expect catalog.ordering_count == expected.size
-  for rank, towers in expected {
-    expect catalog.ordering(rank).map(height => Int(height)) == towers
-    for n in 1..=size {
-      expect has_rank(catalog.with_clue(:start, n), rank) == (model.seen(towers) == n)
-      expect has_rank(catalog.with_clue(:finish, n), rank) == (model.seen(towers.reversed()) == n)
-      for at in 0..size {
-        expect has_rank(catalog.with_tower(at, n), rank) == (towers[at] == n)
-      }
-    }
-  }
+fn all_ranks() -> List<Rank> {
+  List.filled_by(block_count * 576, n => Rank { block: n / 576, near: n / 24 % 24, far: n % 24 })
 }
 
-test "at the largest size, the clues' counts are the Stirling numbers of the first kind" {
-  catalog = Catalog(9)
-  for at, expected in [40_320, 109_584, 118_124, 67_284, 22_449, 4536, 546, 36, 1] {
-    for end in End.all {
-      expect count_ranks(catalog.with_clue(end, at + 1)) == expected
-    }
-
-    for height in 1..=9 { expect count_ranks(catalog.with_tower(at, height)) == 40_320 }
-  }
-
-  expect catalog.ordering(362_879) == [9, 8, 7, 6, 5, 4, 3, 2, 1]
+fn has_rank(bitset: Bitset, rank: Rank) -> Bool {
+  near = bitset[rank.near / 4][rank.near % 4]
+  far = bitset[rank.far / 4][4 + rank.far % 4]
+  ((near & far) >> rank.block) & 1 == 1
 }
 
-test "a clue by itself keeps tall towers away from its end" {
-  expect Catalog(5).allowed_by(:start, 4)[..5].map(marks => marks.list())
-    == [[1, 2], [1, 2, 3], [1, 2, 3, 4], [1, 2, 3, 4, 5], [1, 2, 3, 4, 5]]
-  expect Catalog(4).allowed_by(:finish, 2)[..4].map(marks => marks.list())
-    == [[1, 2, 3, 4], [1, 2, 3, 4], [1, 2, 4], [1, 2, 3]]
+// Returns the towers from the near end to the far one.
+fn in_line(rank: Rank) -> List<Int> {
+  towers = ordering(rank).map(height => Int(height))
+  towers[..4] + towers[4..].reversed()
+}
+
+test "a far clue's bitset holds each ordering that shows its count, once" {
+  count = each(0..=9)
+  found = all_ranks().filter(rank => has_rank(by_far_clue[count], rank)).map(rank => in_line(rank))
+  expected = model.orderings(line_size).filter(
+    towers => towers[..4].has(line_size) and (count == 0 or model.seen(towers.reversed()) == count)
+  )
+
+  expect found.sorted() == expected
+}
+
+test "a near clue's bitset holds just the ranks that show its count" {
+  for rank in all_ranks() {
+    seen = model.seen(in_line(rank))
+    for count, bitset in by_near_clue {
+      expect has_rank(bitset, rank) == (count == 0 or count == seen)
+    }
+  }
 }

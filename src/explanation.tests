@@ -1,17 +1,17 @@
 import random
 import ./model
-import ./puzzle { Clue, Line }
+import ./puzzle { Clue, GridSize, Line }
 import ./squares
 
 // Returns a puzzle that has most of its clues and few of its towers, and one of its solutions.
-fn random_puzzle(catalog: Catalog, seed: Int) -> (Puzzle, Grid) {
+fn random_puzzle(size: GridSize, seed: Int) -> (Puzzle, Grid) {
   var rng = random.new(seed), hints = List<puzzle.Hint>()
-  solution = squares.random_grid(catalog.size, edit rng)
+  solution = squares.random_grid(size, edit rng)
   for hint in puzzle.all_hints(solution) {
     if rng.chance(if hint is :clue(_) { 0.7 } else { 0.08 }) { hints.push(hint) }
   }
 
-  (Puzzle { size: catalog.size, hints }, solution)
+  (Puzzle { size, hints }, solution)
 }
 
 // Few random puzzles need a guess. At size 5, the last two of these do.
@@ -20,13 +20,13 @@ const seeds: List<Int> = List.filled_by(40, seed => seed) + [166, 471]
 fn is_guess(step: Step) -> Bool { step is :guess(_) }
 
 test "a puzzle is explained only if it has one solution, and guessed only if the model is stuck" {
-  catalog = Catalog(each(3, 4, 5))
+  size = each(3, 4, 5)
   var explained = 0, guessed = 0
   for seed in seeds {
-    (sample, solution) = random_puzzle(catalog, seed)
+    (sample, solution) = random_puzzle(size, seed)
     settled = model.settle(sample, model.starting_marks(sample)) else panic("it has a solution")
     needs_guess = settled.any(marks => marks.size > 1)
-    taken = explain(catalog, sample, solution) else {
+    taken = explain(sample, solution) else {
       expect needs_guess
       continue
     }
@@ -37,24 +37,24 @@ test "a puzzle is explained only if it has one solution, and guessed only if the
     guessed += Int(needs_guess)
   }
 
-  expect explained > 0 and (guessed > 0 or catalog.size < 5)
+  expect explained > 0 and (guessed > 0 or size < 5)
 }
 
 test "a puzzle with no solution, or with two, isn't explained" {
   line = Line { direction: :row, index: 0 }
   clash = [puzzle.Hint.clue(Clue { line, end: :start, count: 1 }), :given(line.cell(0), 1)]
-  expect explain(Catalog(2), Puzzle { size: 2, hints: clash }, [[1, 2], [2, 1]]) is none
-  expect explain(Catalog(2), Puzzle { size: 2, hints: [] }, [[1, 2], [2, 1]]) is none
+  expect explain(Puzzle { size: 2, hints: clash }, [[1, 2], [2, 1]]) is none
+  expect explain(Puzzle { size: 2, hints: [] }, [[1, 2], [2, 1]]) is none
 }
 
 test "ruling out guesses in any order finishes the same puzzles as the explanation" {
-  catalog = Catalog(5)
+  size = 5
   for seed in seeds {
-    (sample, solution) = random_puzzle(catalog, seed)
-    var board = Board(catalog, catalog.ordering_count)
-    for hint in sample.hints { board.add(catalog, hint) }
-    expect board.settle(catalog)
-    guessing.rule_out_wrong_guesses(edit board, catalog, solution)
-    expect board.is_full() == (explain(catalog, sample, solution) is not none)
+    (sample, solution) = random_puzzle(size, seed)
+    var board = Board(size, Size.largest())
+    for hint in sample.hints { board.add(hint) }
+    expect board.settle()
+    guessing.rule_out_wrong_guesses(edit board, solution)
+    expect board.is_full() == (explain(sample, solution) is not none)
   }
 }

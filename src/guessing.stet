@@ -3,23 +3,22 @@
 // A guess is only made in a cell that has two heights left, and never inside another guess, so a
 // reader can follow it with a pencil.
 import ./board { Board }
-import ./catalog { Catalog }
 import ./heights { Heights }
 import ./puzzle { Cell, Grid, Height }
 import ./steps { Deduction, Guess }
 
 // Rules out wrong guesses until the board is full, or none of them reaches a dead end. The board
 // has to be settled, and to have a solution.
-pub fn rule_out_wrong_guesses(edit board: Board, catalog: Catalog, solution: Grid) {
+pub fn rule_out_wrong_guesses(edit board: Board, solution: Grid) {
   loop {
     var progressed = false
     for (cell, height) in wrong_choices(board, solution) {
       if board.marks(cell).count() != 2 { continue }  // An earlier guess has filled it.
       var trial = copy board
       trial.restrict(cell, Heights.only(height))
-      if trial.settle(catalog) { continue }
+      if trial.settle() { continue }
       rule_out(edit board, cell, height)
-      if not board.settle(catalog) { panic("a board that has a solution reached a dead end") }
+      if not board.settle() { panic("a board that has a solution reached a dead end") }
       progressed = true
     }
 
@@ -28,9 +27,9 @@ pub fn rule_out_wrong_guesses(edit board: Board, catalog: Catalog, solution: Gri
 }
 
 // Returns the guess that reaches a dead end in the fewest deductions. The board has to be settled.
-pub fn shortest_wrong_guess(board: Board, catalog: Catalog, solution: Grid) -> Guess? {
+pub fn shortest_wrong_guess(board: Board, solution: Grid) -> Guess? {
   wrong_choices(board, solution)
-    .filter_map(((cell, height)) => follow(board, catalog, cell, height))
+    .filter_map(((cell, height)) => follow(board, cell, height))
     .min_by(guess => guess.deductions.size)
 }
 
@@ -54,11 +53,11 @@ fn wrong_choices(board: Board, solution: Grid) -> List<(Cell, Height)> {
 }
 
 // Returns none if the guess doesn't lead to a dead end.
-fn follow(board: Board, catalog: Catalog, cell: Cell, height: Height) -> Guess? {
+fn follow(board: Board, cell: Cell, height: Height) -> Guess? {
   var trial = copy board, deductions = List<Deduction>()
   trial.restrict(cell, Heights.only(height))
   loop {
-    match trial.deduce_easiest(catalog) {
+    match trial.deduce_easiest() {
       :deduced(deduction) => deductions.push(deduction)
       :dead_end(dead_end) => return Guess { cell, height, deductions, dead_end }
       :stuck => return none

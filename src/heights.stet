@@ -1,4 +1,5 @@
 // Sets of heights, which serve as a cell's pencil marks.
+import arrays
 import ./puzzle { GridSize, Height, max_size }
 
 // Bit h stands for height h.
@@ -8,6 +9,18 @@ pub data Heights { bits: u16 = 0 }
 pub type LineMarks = [Heights; max_size]
 
 pub const no_marks: LineMarks = [Heights {}; max_size]
+
+// The same marks as bare numbers that fill a vector, which is how the solver holds them.
+pub const lanes = 16
+pub type LineBits = [u16; lanes]
+
+pub inline fn to_bits(marks: LineMarks) -> LineBits {
+  arrays.filled_by(at => if at < max_size { marks[at].bits } else { 0 })
+}
+
+pub inline fn to_marks(bits: LineBits) -> LineMarks {
+  arrays.filled_by(at => Heights { bits: bits[at] })
+}
 
 pub fn Heights.only(height: Height) -> Heights {
   claim every other: Height { result.has(other) == (other == height) }

@@ -3,7 +3,6 @@
 // Sets a tower-height puzzle, and prints it with its solution and an explanation.
 import cli
 import io
-import ./catalog { Catalog }
 import ./difficulty { Difficulty }
 import ./page
 import ./puzzle { GridSize }
@@ -24,13 +23,12 @@ fn main() -> u8 {
   options = cli.read<Options>("skyline") catch e { return cli.report(e) }
   (size, wanted) = (options.size, options.difficulty)
   seed = options.seed else Random.below(fresh_seeds)
-  catalog = Catalog(size)
-  entry = setter.set_puzzle(catalog, wanted, seed) else return io.report(
+  entry = setter.set_puzzle(size, wanted, seed) else return io.report(
     1,
     "skyline: found no {wanted} puzzle of size {size}, so try a larger size",
   )
 
-  io.with_stdout(add => add(page.render(catalog, entry, wanted, seed))) catch e {
+  io.with_stdout(add => add(page.render(entry, wanted, seed))) catch e {
     return io.report(3, "skyline: the output is incomplete: {e}")
   }
 

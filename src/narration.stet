@@ -1,10 +1,9 @@
 // Puts an explanation into numbered sentences.
 import unicode/wrapping
-import ./catalog { Catalog }
 import ./difficulty { Difficulty }
 import ./heights { Heights, LineMarks }
-import ./orderings { Orderings }
-import ./puzzle { Cell, Clue, Direction, End, Height, Line, Puzzle }
+import ./puzzle { Cell, Clue, Direction, End, GridSize, Height, Line, Puzzle }
+import ./readings { Clues }
 import ./steps { DeadEnd, Deduction, Guess, Step }
 
 const page_width = 80
@@ -12,25 +11,25 @@ const page_width = 80
 // A step lists its orderings if there are this few, so an easy or a medium puzzle's always do.
 const max_listed = Difficulty.medium.max_orderings(puzzle.max_size)
 
-pub fn narrate(catalog: Catalog, shown: Puzzle, explanation: [Step]) -> Text {
+pub fn narrate(shown: Puzzle, explanation: [Step]) -> Text {
   var text = ""
   for index, step in explanation {
     label = "{index + 1}.".pad_start(4)
     text.add(match step {
-      :deduce(deduction) => paragraph(label, describe_deduction(catalog, shown, deduction))
-      :guess(guess) => narrate_guess(catalog, shown, label, guess)
+      :deduce(deduction) => paragraph(label, describe_deduction(shown, deduction))
+      :guess(guess) => narrate_guess(shown, label, guess)
     })
   }
 
   text
 }
 
-fn narrate_guess(catalog: Catalog, shown: Puzzle, label: Str, guess: Guess) -> Text {
+fn narrate_guess(shown: Puzzle, label: Str, guess: Guess) -> Text {
   cell = cell_name(guess.cell)
   margin = " ".repeat(label.size)
   var text = paragraph(label, ["Guess that {cell} is {guess.height}."])
   for deduction in guess.deductions {
-    text.add(paragraph("{margin} -", describe_deduction(catalog, shown, deduction)))
+    text.add(paragraph("{margin} -", describe_deduction(shown, deduction)))
   }
 
   text.add(paragraph("{margin} -", [describe_dead_end(shown, guess.dead_end)]))
@@ -51,14 +50,14 @@ fn paragraph(label: Str, sentences: [Text]) -> Text {
   text
 }
 
-fn describe_deduction(catalog: Catalog, shown: Puzzle, deduction: Deduction) -> List<Text> {
+fn describe_deduction(shown: Puzzle, deduction: Deduction) -> List<Text> {
   [
-    "{line_name(deduction.line)} {describe_reason(catalog, shown, deduction)}.",
+    "{line_name(deduction.line)} {describe_reason(shown, deduction)}.",
     "So {describe_removals(deduction)}.",
   ]
 }
 
-fn describe_reason(catalog: Catalog, shown: Puzzle, deduction: Deduction) -> Text {
+fn describe_reason(shown: Puzzle, deduction: Deduction) -> Text {
   match deduction.reason {
     :clue(clue) => "shows {describe_clue(clue)}"
     :placed => "already has its {height_list(removed_heights(deduction), "and")}"
@@ -67,7 +66,7 @@ fn describe_reason(catalog: Catalog, shown: Puzzle, deduction: Deduction) -> Tex
       clues = shown.clues_of(deduction.line)
       summary = "{showing(clues)}has {count.with_noun("ordering", "orderings")} left"
       if count > max_listed { return summary }
-      "{summary}: {series(list_orderings(catalog, clues, deduction.before), "and")}"
+      "{summary}: {series(list_orderings(shown.size, clues, deduction.before), "and")}"
     }
   }
 }
@@ -107,11 +106,10 @@ fn removed_heights(deduction: Deduction) -> Heights {
   removed
 }
 
-fn list_orderings(catalog: Catalog, clues: [Clue], marks: LineMarks) -> List<Text> {
-  var fitting = Orderings.all(catalog)
-  for clue in clues { fitting.keep_clue(catalog, clue.end, clue.count) }
-  fitting.keep_marks(catalog, marks)
-  fitting.list(catalog).map(towers => digits(towers))
+fn list_orderings(size: GridSize, clues: [Clue], marks: LineMarks) -> List<Text> {
+  var counts: Clues = [0, 0]
+  for clue in clues { counts[Int(clue.end)] = u8(clue.count) }
+  readings.of_size(size).list(counts, heights.to_bits(marks)).map(towers => towers.hex(size))
 }
 
 // Returns the start of a sentence about a line, such as "shows 3 from the left, and ".

@@ -1,109 +1,159 @@
-// The orderings that remain for one line, as a bitset over their ranks.
+// A set of a line of eight's orderings, as a bitset over their ranks.
 //
-// Only the words that aren't zero are stored, so an intersection costs less as a line fills in. A
-// line of 9 starts with 5,670 words, and spends most of a solve with a few dozen.
-import ./catalog { Catalog }
-import ./heights { Heights, LineMarks }
-import ./puzzle { End, Height, Position }
+// Nothing here branches on the set, and each `for k` is one vector instruction. So the functions
+// are inlined into a `simd fn`, where the whole bitset stays in registers.
+import arrays
+import ./catalog { Bitset, Count, Rank, Row, block_count, swaps }
 
-pub type Orderings {
-  words: List<u64>,
-  places: List<u16>,  // where each word belongs in the whole bitset, in rising order
-  bounds: LineMarks,  // every ordering in the set is known to fit these
-}
+pub type Orderings { rows: Bitset }
 
-pub fn Orderings.all(catalog: Catalog) -> Orderings {
-  var words = List.filled(catalog.ordering_count / 64, u64.max_value())
-  left_over = catalog.ordering_count % 64
-  if left_over > 0 { words.push((u64(1) << left_over) - 1) }
-  places = List.filled_by(words.size, place => u16(place))
-  Orderings { words, places, bounds: heights.blank_line(catalog.size) }
-}
+// The marks of the near half and then of the far half. Bit h - 1 stands for height h.
+pub type Marks = [u8; catalog.line_size]
 
-pub simd fn Orderings.count(self) -> Int { @words.sum(word => word.count_ones()) }
+// Says which cell each row of arrangements gives a level, as `swaps` gives each cell its level.
+const unswaps: [[u8; 4]; 6] = arrays.map(
+  swaps,
+  row => arrays.filled_by(level => u8(row.find(u8(level)) else panic("a row has each level"))),
+)
 
-pub fn Orderings.keep_clue(edit self, catalog: Catalog, end: End, count: Int) {
-  fitting = catalog.with_clue(end, count)
-  @intersect(place => fitting[place])
-}
+// Intersects the bitsets of a line's two clues and its eight cells.
+pub inline fn Orderings.fitting(near_clue: Count, far_clue: Count, marks: Marks) -> Orderings {
+  var rows: Bitset = [[0; 8]; 6]
+  (near, far) = (catalog.by_near_clue[near_clue], catalog.by_far_clue[far_clue])
+  for row in 0..6 {
+    for k in 0..8 { rows[row][k] = near[row][k] & far[row][k] }
+  }
 
-// Keeps the orderings that fit the marks. The first cells go first, since dictionary order gives
-// them long runs of ranks, and so they drop whole words.
-pub fn Orderings.keep_marks(edit self, catalog: Catalog, marks: LineMarks) {
-  for at in 0..catalog.size {
-    kept = @bounds[at].within(marks[at])
-    lost = @bounds[at].without(kept)
-    @bounds[at] = kept
-    if kept.single() is some(height) and not lost.is_empty() {
-      fitting = catalog.with_tower(at, height)
-      @intersect(place => fitting[place])
-    } else {
-      lost.for_each(height => {
-        unfitting = catalog.with_tower(at, height)
-        @intersect(place => ~unfitting[place])
-      })
+  for cell in 0..4 {
+    var levels: Row = [0; 8]
+    for k in 0..4 { levels[k] = catalog.by_marks[0][marks[cell]][k] }
+    for k in 0..4 { levels[4 + k] = catalog.by_marks[1][marks[4 + cell]][k] }
+    for row in 0..6 {
+      for k in 0..8 { rows[row][k] &= levels[k ^ Int(swaps[row][cell])] }
     }
   }
+
+  Orderings { rows }
 }
 
 // Returns the heights that each cell has in at least one ordering.
-pub fn Orderings.supported(self, catalog: Catalog) -> LineMarks {
-  var found = heights.no_marks
-  for at in 0..catalog.size {
-    @bounds[at].for_each(height => {
-      if @meets(catalog.with_tower(at, height)) {
-        found[at] = found[at].union(Heights.only(height))
+pub inline fn Orderings.supported(self) -> Marks {
+  at_level = @cells_by_level()
+  partnered = in_other_half(at_level[0])
+  var with_height = [[u64(0); 8]; 8]
+  for level in 0..4 {
+    var live: Row = [0; 8]
+    for k in 0..8 { live[k] = at_level[level][k] & partnered[k] }
+    for step in 0..5 {
+      for k in 0..8 {
+        with_height[level + step][k] |= live[k] & catalog.by_level[level][step][k]
       }
+    }
+  }
+
+  // The blocks leave a word's top byte free, and the sum carries into it if any of them is set.
+  var found: Row = [0; 8], marks: Marks = [0; 8]
+  for height in 0..8 {
+    flag = u64(1) << (block_count + height)
+    for k in 0..8 { found[k] |= (with_height[height][k] +% (flag - 1)) & flag }
+  }
+
+  for k in 0..8 { marks[k] = u8(found[k] >> block_count) }
+  marks
+}
+
+// Each block has its near arrangements times its far ones. Those numbers are added up for all the
+// blocks at once, with a row for each binary digit.
+pub inline fn Orderings.count(self) -> Int {
+  (ones_a, twos_a) = add(@rows[0], @rows[1], @rows[2])
+  (ones_b, twos_b) = add(@rows[3], @rows[4], @rows[5])
+  (ones, twos_c) = add(ones_a, ones_b, [0; 8])
+  (twos, fours) = add(twos_a, twos_b, twos_c)
+  digits = [ones, twos, fours]
+
+  // Of the 16 pairs of a near word and a far word, each half of the row takes 8.
+  var totals: Row = [0; 8]
+  for i in 0..3 {
+    for j in 0..3 {
+      var pairs: Row = [0; 8]
+      for turn in 0..2 {
+        for k in 0..8 {
+          partner = k ^ (if k < 4 { 4 } else { 6 }) ^ turn
+          pairs[k] +%= u64((digits[i][k] & digits[j][partner]).count_ones())
+        }
+      }
+
+      for k in 0..8 { totals[k] +%= pairs[k] <<% (i + j) }
+    }
+  }
+
+  var total: u64 = 0
+  for k in 0..8 { total +%= totals[k] }
+  Int(total)
+}
+
+pub inline fn Orderings.for_each(self, visit: fn(Rank)) {
+  var in_half = [u64(0); 2]
+  for row in @rows {
+    for k in 0..8 { in_half[k / 4] |= row[k] }
+  }
+
+  for_each_bit(in_half[0] & in_half[1], block => {
+    var arrangements = [u64(0); 2]
+    for number, row in @rows {
+      for k in 0..8 {
+        arrangements[k / 4] |= ((row[k] >> block) & 1) << (4 * number + k % 4)
+      }
+    }
+
+    for_each_bit(arrangements[0], near => {
+      for_each_bit(arrangements[1], far => visit(Rank { block, near, far }))
     })
+  })
+}
+
+// Word k of row l has the blocks in which some arrangement of its half gives cell k the level l.
+inline fn Orderings.cells_by_level(self) -> [Row; 4] {
+  // Rows that need the same shuffle are joined first.
+  var joined = [[[u64(0); 8]; 4]; 4], found = [[u64(0); 8]; 4]
+  for row in 0..6 {
+    var lowest: Row = [0; 8]
+    for k in 0..8 { lowest[k] = @rows[row][k / 4 * 4 + Int(swaps[row][k % 4])] }
+    for level in 0..4 {
+      for k in 0..8 { joined[level][unswaps[row][level]][k] |= lowest[k] }
+    }
+  }
+
+  found[0] = joined[0][0]
+  for level in 1..4 {
+    for shuffle in 1..4 {
+      for k in 0..8 { found[level][k] |= joined[level][shuffle][k ^ shuffle] }
+    }
   }
 
   found
 }
 
-// Records what `supported` returned, so that `keep_marks` needn't remove those heights again.
-pub fn Orderings.note_supported(edit self, supported: LineMarks) { @bounds = supported }
-
-// Lists the orderings in dictionary order.
-pub fn Orderings.list(self, catalog: Catalog) -> List<List<Height>> {
-  List.filled_by(@count(), index => @get(catalog, index))
+// Gives each word the blocks that any word of the other half has.
+inline fn in_other_half(row: Row) -> Row {
+  var pairs: Row = [0; 8], found: Row = [0; 8]
+  for k in 0..8 { pairs[k] = row[k] | row[k ^ 1] }
+  for k in 0..8 { found[k] = pairs[k ^ 4] | pairs[k ^ 6] }
+  found
 }
 
-// Returns the ordering that has this many before it in the set.
-pub fn Orderings.get(self, catalog: Catalog, index: Size) -> List<Height> {
-  var to_skip = index
-  for i, word in @words {
-    if to_skip < word.count_ones() {
-      var left = word
-      for _ in 0..to_skip { left &= left - 1 }
-      return catalog.ordering(64 * Int(@places[i]) + left.trailing_zeros())
-    }
-
-    to_skip -= word.count_ones()
-  }
-
-  panic("the index is past the last ordering")
+// Adds three bits in each place, and returns the sum's low and high digits.
+inline fn add(a: Row, b: Row, c: Row) -> (Row, Row) {
+  var low: Row = [0; 8], high: Row = [0; 8]
+  for k in 0..8 { low[k] = a[k] ^ b[k] ^ c[k] }
+  for k in 0..8 { high[k] = (a[k] & b[k]) | (c[k] & (a[k] | b[k])) }
+  (low, high)
 }
 
-fn Orderings.meets(self, bitset: [u64]) -> Bool {
-  for i, word in @words {
-    if word & bitset[@places[i]] != 0 { return true }
+pub inline fn for_each_bit(bits: u64, visit: fn(Int)) {
+  var left = bits
+  while left != 0 {
+    visit(left.trailing_zeros())
+    left &= left - 1
   }
-
-  false
-}
-
-// Every word is stored, and the next overwrites it if it's zero. That saves a branch which would
-// often be mispredicted.
-inline fn Orderings.intersect(edit self, mask_at: fn(u16) -> u64) {
-  var live = 0
-  for i in 0..@words.size {
-    place = @places[i]
-    word = @words[i] & mask_at(place)
-    @words[live] = word
-    @places[live] = place
-    live += Int(word != 0)
-  }
-
-  @words.truncate(live)
-  @places.truncate(live)
 }

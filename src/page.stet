@@ -1,11 +1,10 @@
 // Lays out what the editor gets: the puzzle, its solution and the explanation.
-import ./catalog { Catalog }
 import ./difficulty { Difficulty }
 import ./drawing
 import ./narration
 import ./setter { Entry }
 
-pub fn render(catalog: Catalog, entry: Entry, grade: Difficulty, seed: Int) -> Text {
+pub fn render(entry: Entry, grade: Difficulty, seed: Int) -> Text {
   size = entry.puzzle.size
   guesses = if grade.allows_guesses() { "needs guesses" } else { "needs no guesses" }
   [
@@ -18,6 +17,6 @@ pub fn render(catalog: Catalog, entry: Entry, grade: Difficulty, seed: Int) -> T
     "Explanation\n",
     "Mark every height in each empty cell, and cross them out as follows. r2c3 is the\n"
       + "cell in row 2 and column 3. Orderings read from the left, or from the top.\n",
-    narration.narrate(catalog, entry.puzzle, entry.explanation),
+    narration.narrate(entry.puzzle, entry.explanation),
   ].join("\n")
 }

@@ -4,8 +4,7 @@ import ./puzzle { GridSize }
 type SmallSize = Int where 1 <= it <= 6
 
 fn printed(size: GridSize, wanted: Difficulty, seed: Int) -> Text? {
-  catalog = Catalog(size)
-  render(catalog, try setter.set_puzzle(catalog, wanted, seed), wanted, seed)
+  render(try setter.set_puzzle(size, wanted, seed), wanted, seed)
 }
 
 test "the page is the plain version's" (size: SmallSize, wanted: Difficulty, seed: Int) {

@@ -3,11 +3,10 @@ import parallel
 import random { Rng }
 import ./audit
 import ./board { Board }
-import ./catalog { Catalog }
 import ./difficulty { Difficulty }
 import ./explanation
 import ./guessing
-import ./puzzle { Grid, Hint, Puzzle }
+import ./puzzle { Grid, GridSize, Hint, Puzzle }
 import ./solutions
 import ./squares
 import ./steps { Step }
@@ -26,7 +25,7 @@ const max_attempts = 4096
 
 // Returns none if it can't find a puzzle that hard, as happens below size 4. Each attempt has its
 // own stream of random numbers, so the result doesn't depend on the number of cores.
-pub fn set_puzzle(catalog: Catalog, wanted: Difficulty, seed: Int) -> Entry? {
+pub fn set_puzzle(size: GridSize, wanted: Difficulty, seed: Int) -> Entry? {
   claim if result is some(entry) { solutions.is_only_solution(entry.puzzle, entry.solution) }
   claim if result is some(entry) {
     every step in entry.explanation { audit.is_sound(entry.puzzle, step) }
@@ -36,7 +35,7 @@ pub fn set_puzzle(catalog: Catalog, wanted: Difficulty, seed: Int) -> Entry? {
   for first in 0..max_attempts by shortlist_size {
     batch = parallel.filled_by(shortlist_size, i => {
       var rng = random.stream(seed, first + i)
-      attempt(catalog, wanted, edit rng)
+      attempt(size, wanted, edit rng)
     })
 
     shortlist.append(batch.filter_map(draft => draft))
@@ -44,7 +43,7 @@ pub fn set_puzzle(catalog: Catalog, wanted: Difficulty, seed: Int) -> Entry? {
   }
 
   sparsest = try shortlist.min_by(draft => (draft.puzzle.hints.size, draft.puzzle.given_count()))
-  best = explained(catalog, sparsest)
+  best = explained(sparsest)
   if not audit.passes(best.puzzle, best.solution, best.explanation) {
     panic("the puzzle failed its audit")
   }
@@ -52,15 +51,15 @@ pub fn set_puzzle(catalog: Catalog, wanted: Difficulty, seed: Int) -> Entry? {
   best
 }
 
-fn explained(catalog: Catalog, draft: Draft) -> Entry {
-  taken = explanation.explain(catalog, draft.puzzle, draft.solution)
+fn explained(draft: Draft) -> Entry {
+  taken = explanation.explain(draft.puzzle, draft.solution)
     else panic("the hints were chosen to finish it")
   Entry { puzzle: draft.puzzle, solution: draft.solution, explanation: taken }
 }
 
 // Returns none if the puzzle turns out easier than it should be.
-fn attempt(catalog: Catalog, wanted: Difficulty, edit rng: Rng) -> Draft? {
-  solution = squares.random_grid(catalog.size, edit rng)
+fn attempt(size: GridSize, wanted: Difficulty, edit rng: Rng) -> Draft? {
+  solution = squares.random_grid(size, edit rng)
   all_hints = puzzle.all_hints(solution)
 
   // The clues go first, since earlier hints are the likelier to be kept.
@@ -68,21 +67,21 @@ fn attempt(catalog: Catalog, wanted: Difficulty, edit rng: Rng) -> Draft? {
   rng.shuffle(edit candidates)
   candidates.sort_by(hint => hint is :given(_, _))
 
-  blank = Board(catalog, wanted.max_orderings(catalog.size))
-  needed = needed_hints(catalog, wanted, solution, blank, [], candidates)
-  if wanted.easier() is some(level) and is_finished_at(catalog, level, needed) { return none }
+  blank = Board(size, wanted.max_orderings(size))
+  needed = needed_hints(wanted, solution, blank, [], candidates)
+  if wanted.easier() is some(level) and is_finished_at(size, level, needed) { return none }
   hints = all_hints.filter(hint => needed.has(hint))
-  Draft { puzzle: Puzzle { size: catalog.size, hints }, solution }
+  Draft { puzzle: Puzzle { size, hints }, solution }
 }
 
 // A deduction that's open to a reader stays open until it's made, so their order doesn't matter.
 // The explanation always takes the easiest step, and so stays within any level that finishes.
-fn is_finished_at(catalog: Catalog, level: Difficulty, hints: [Hint]) -> Bool {
+fn is_finished_at(size: GridSize, level: Difficulty, hints: [Hint]) -> Bool {
   require not level.allows_guesses()
 
-  var board = Board(catalog, level.max_orderings(catalog.size))
-  for hint in hints { board.add(catalog, hint) }
-  board.settle(catalog) and board.is_full()
+  var board = Board(size, level.max_orderings(size))
+  for hint in hints { board.add(hint) }
+  board.settle() and board.is_full()
 }
 
 // Returns the candidates that the board needs besides the added hints, with none to spare. All of
@@ -92,7 +91,6 @@ fn is_finished_at(catalog: Catalog, level: Difficulty, hints: [Hint]) -> Bool {
 // hint never makes a puzzle harder. But halving the list (Junker's QuickXplain) lets each trial
 // start from a board that's partly solved, and drops a run of spare hints in one trial.
 fn needed_hints(
-  catalog: Catalog,
   wanted: Difficulty,
   solution: Grid,
   take start: Board,
@@ -100,16 +98,14 @@ fn needed_hints(
   candidates: [Hint],
 ) -> List<Hint> {
   var board = start
-  for hint in added { board.add(catalog, hint) }
-  if not board.settle(catalog) { panic("the hints of a solved grid reached a dead end") }
-  if wanted.allows_guesses() {
-    guessing.rule_out_wrong_guesses(edit board, catalog, solution)
-  }
+  for hint in added { board.add(hint) }
+  if not board.settle() { panic("the hints of a solved grid reached a dead end") }
+  if wanted.allows_guesses() { guessing.rule_out_wrong_guesses(edit board, solution) }
 
   if board.is_full() { return [] }
   if candidates.size == 1 { return copy candidates }
 
   (early, late) = (candidates[..candidates.size / 2], candidates[candidates.size / 2..])
-  needed_late = needed_hints(catalog, wanted, solution, board, early, late)
-  needed_hints(catalog, wanted, solution, board, needed_late, early) + needed_late
+  needed_late = needed_hints(wanted, solution, board, early, late)
+  needed_hints(wanted, solution, board, needed_late, early) + needed_late
 }

@@ -27,11 +27,11 @@ test "a puzzle has one solution, the right grade and no spare hint" (
   wanted: Difficulty,
   is_larger: Bool,
 ) {
-  catalog = Catalog(if is_larger { 5 } else { 4 })
+  size = if is_larger { 5 } else { 4 }
   var rng = random.new(seed)
   loop {
-    draft = attempt(catalog, wanted, edit rng) else continue
-    check_against_model(explained(catalog, draft), wanted)
+    draft = attempt(size, wanted, edit rng) else continue
+    check_against_model(explained(draft), wanted)
     return
   }
 }
@@ -39,17 +39,17 @@ test "a puzzle has one solution, the right grade and no spare hint" (
 test "the same holds of the puzzle that's chosen, at size 6" {
   set_time_limit(120s)
   wanted = each(Difficulty.all)
-  check_against_model(set_puzzle(Catalog(6), wanted, 1) else panic("no puzzle"), wanted)
+  check_against_model(set_puzzle(6, wanted, 1) else panic("no puzzle"), wanted)
 }
 
 test "the smallest sizes only have easy puzzles" {
-  catalog = Catalog(each(1, 2, 3))
-  check_against_model(set_puzzle(catalog, :easy, 1) else panic("no puzzle"), :easy)
-  expect set_puzzle(catalog, :medium, 1) is none
+  size = each(1, 2, 3)
+  check_against_model(set_puzzle(size, :easy, 1) else panic("no puzzle"), :easy)
+  expect set_puzzle(size, :medium, 1) is none
 }
 
 test "a seed repeats its puzzle, and another seed gives another" {
-  catalog = Catalog(5)
-  expect set_puzzle(catalog, :easy, 1) == set_puzzle(catalog, :easy, 1)
-  expect set_puzzle(catalog, :easy, 1) != set_puzzle(catalog, :easy, 2)
+  size = 5
+  expect set_puzzle(size, :easy, 1) == set_puzzle(size, :easy, 1)
+  expect set_puzzle(size, :easy, 1) != set_puzzle(size, :easy, 2)
 }

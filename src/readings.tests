@@ -1,0 +1,104 @@
+import random
+import ./heights { Heights, LineMarks }
+import ./model
+import ./plain/catalog as plain_catalog
+import ./plain/orderings as plain_orderings
+import ./puzzle { Height }
+
+type SmallSize = Int where 1 <= it <= 6
+type ClueCount = Int where 1 <= it <= 6
+type Change = clue(End, ClueCount) | remove(List<(u8, u8)>) | place(u8, u8)
+
+fn as_ints(towers: [Height]) -> List<Int> { towers.map(height => Int(height)) }
+
+fn as_digits(towers: [Int]) -> Int {
+  towers.map(h => "{h}").join("").parse_digits(16) else panic("no digits")
+}
+
+fn blank(size: GridSize) -> LineBits { heights.to_bits(heights.blank_line(size)) }
+
+fn shows(towers: [Int], clues: Clues) -> Bool {
+  (clues[0] == 0 or clues[0] == model.seen(towers))
+    and (clues[1] == 0 or clues[1] == model.seen(towers.reversed()))
+}
+
+fn check(size: GridSize, clues: Clues, marks: LineMarks, expected: [List<Int>]) {
+  (line, bits) = (of_size(size), heights.to_bits(marks))
+  expect line.count(clues, bits, expected.size) == expected.size
+  expect expected.is_empty() or line.count(clues, bits, expected.size - 1) == expected.size
+  expect line.list(clues, bits) == expected.map(towers => as_digits(towers))
+  var supported: LineBits = [0; lanes]
+  for towers in expected {
+    for at, height in towers { supported[at] |= u16(1) << height }
+  }
+
+  expect line.supported(clues, bits) == supported
+}
+
+test "it agrees with a plain list of orderings" (size: SmallSize, changes: List<Change>) {
+  var fitting = model.orderings(size), marks = heights.blank_line(size), clues: Clues = [0, 0]
+  for change in changes {
+    match change {
+      :clue(end, count) => clues[Int(end)] = u8(count)
+      :remove(towers) => for (a, b) in towers.first_items(6) {
+        (at, height) = (Int(a) % size, Int(b) % size + 1)
+        marks[at] = marks[at].without(Heights.only(height))
+        fitting.retain(line => line[at] != height)
+      }
+      :place(a, b) => {
+        (at, height) = (Int(a) % size, Int(b) % size + 1)
+        marks[at] = marks[at].within(Heights.only(height))
+        fitting.retain(line => line[at] == height)
+      }
+    }
+
+    check(size, clues, marks, fitting.filter(line => shows(line, clues)))
+  }
+}
+
+test "at every size and with every pair of clues, it agrees with a bit for each ordering" {
+  plain = plain_catalog.Catalog(each(1..=9))
+  var rng = random.new(1)
+  for pair in 0..100 {
+    clues: Clues = [u8(pair / 10), u8(pair % 10)]
+    var set = plain_orderings.Orderings.all(plain), marks = heights.blank_line(plain.size)
+    for end in End.all {
+      if clues[Int(end)] > 0 { set.keep_clue(plain, end, clues[Int(end)]) }
+    }
+
+    // Marks go one at a time, until no ordering is left.
+    while set.count() > 0 {
+      at = rng.below(plain.size)
+      marks[at] = marks[at].without(Heights.only(1 + rng.below(plain.size)))
+      set.keep_marks(plain, marks)
+      (line, bits) = (of_size(plain.size), heights.to_bits(marks))
+      expect line.count(clues, bits, Size.largest()) == set.count()
+      expect line.supported(clues, bits) == heights.to_bits(set.supported(plain))
+      if set.count() < 20 {
+        check(plain.size, clues, marks, set.list(plain).map(t => as_ints(t)))
+      }
+    }
+
+    check(plain.size, clues, marks, [])
+  }
+}
+
+test "at the largest size, the clues' counts are the Stirling numbers of the first kind" {
+  for at, expected in [362_880, 40_320, 109_584, 118_124, 67_284, 22_449, 4536, 546, 36, 1] {
+    expect of_size(9).count([u8(at), 0], blank(9), Size.largest()) == expected
+    expect of_size(9).count([0, u8(at)], blank(9), Size.largest()) == expected
+  }
+
+  var marks = blank(9)
+  marks[each(0..9)] = u16(1) << each(1..=9)
+  expect of_size(9).count([0, 0], marks, Size.largest()) == 40_320
+}
+
+expect of_size(9).list([0, 9], blank(9)) == [0x9_8765_4321]
+
+test "a clue by itself keeps tall towers away from its end" {
+  expect heights.to_marks(allowed_by(5, :start, 4))[..5].map(marks => marks.list())
+    == [[1, 2], [1, 2, 3], [1, 2, 3, 4], [1, 2, 3, 4, 5], [1, 2, 3, 4, 5]]
+  expect heights.to_marks(allowed_by(4, :finish, 2))[..4].map(marks => marks.list())
+    == [[1, 2, 3, 4], [1, 2, 3, 4], [1, 2, 4], [1, 2, 3]]
+}
