@@ -1,4 +1,4 @@
-// A puzzle that's being solved: each cell's pencil marks, and each line's clues.
+// A puzzle that's being explained: each cell's pencil marks, and each line's clues.
 //
 // A deduction narrows one line, and so the marks of the lines that cross it. Those are then looked
 // at again, until nothing changes.
@@ -18,7 +18,6 @@ type LineState {
 // Each cell's marks are held twice, by its row and by its column. Bit i of a mask is lines[i].
 pub type Board {
   pub readonly size: GridSize,
-  max_orderings: Size,  // a line that has more is left until it has fewer
   lines: List<LineState>,
   unscanned: u32 = 0,   // the lines that have changed since they were scanned for singles
   unstudied: u32 = 0,   // and since their orderings were read
@@ -27,9 +26,9 @@ pub type Board {
 
 pub type Progress = deduced(Deduction) | dead_end(DeadEnd) | stuck
 
-pub fn Board.new(size: GridSize, max_orderings: Size) -> Board {
+pub fn Board.new(size: GridSize) -> Board {
   lines = puzzle.lines(size).map(line => LineState { line, marks: heights.blank_line(size) })
-  Board { size, max_orderings, lines }
+  Board { size, lines }
 }
 
 pub fn Board.marks(self, cell: Cell) -> Heights { @lines[cell.row].marks[cell.column] }
@@ -48,7 +47,7 @@ pub fn Board.add(edit self, hint: Hint) {
 // Also makes the deduction that follows from the clue by itself, if that removes anything.
 pub fn Board.add_clue(edit self, clue: Clue) -> Deduction? {
   slot = @slot(clue.line)
-  @lines[slot].clues[Int(clue.end)] = u8(clue.count)
+  readings.add_clue(edit @lines[slot].clues, clue.end, clue.count)
   @unstudied |= u32(1) << slot
 
   before = @lines[slot].marks
@@ -68,17 +67,6 @@ pub fn Board.restrict(edit self, cell: Cell, allowed: Heights) {
   changed = (u32(1) << cell.row) | (u32(1) << column_slot)
   @unscanned |= changed
   @unstudied |= changed
-}
-
-// Makes deductions until nothing changes, and returns false if they reach a dead end.
-pub fn Board.settle(edit self) -> Bool {
-  loop {
-    match @deduce() {
-      :deduced(_) => {}
-      :dead_end(_) => return false
-      :stuck => return true
-    }
-  }
 }
 
 // Like `deduce`, but it counts every line first. So it sees a dead end at once, and the line that
@@ -111,7 +99,6 @@ fn Board.deduce(edit self) -> Progress {
     @lines[slot].recount(@size)
     (line, before, count) = (@lines[slot].line, @lines[slot].marks, @lines[slot].count)
     if count == 0 { return :dead_end(DeadEnd { line, marks: before }) }
-    if count > @max_orderings { continue }
     after = @lines[slot].supported(@size)
     if after == before { continue }
 

@@ -1,5 +1,6 @@
 import ./model
 import ./puzzle { End, Puzzle }
+import ./solver { Solver }
 
 type SmallSize = Int where 1 <= it <= 5
 
@@ -8,6 +9,16 @@ fn Board.plain_marks(self) -> model.Marks {
     @size * @size,
     i => @marks(Cell { row: i / @size, column: i % @size }).list().map(h => Int(h)),
   )
+}
+
+fn Board.settle(edit self) -> Bool {
+  loop {
+    match @deduce_easiest() {
+      :deduced(_) => {}
+      :dead_end(_) => return false
+      :stuck => return true
+    }
+  }
 }
 
 // Fits any hint into a grid of this size.
@@ -23,26 +34,25 @@ fn shrink(hint: Hint, size: GridSize) -> Hint {
 }
 
 // The hints often contradict each other, which tries the dead ends too.
-test "after each hint, it settles where the model does" (size: SmallSize, hints: List<Hint>) {
-  var board = Board(size, Size.largest()), so_far = Puzzle { size, hints: [] }
+test "after each hint, it and the solver settle where the model does" (
+  size: SmallSize,
+  hints: List<Hint>,
+) {
+  var board = Board(size), solver = Solver(size, none), so_far = Puzzle { size, hints: [] }
   for hint in hints.first_items(10) {
     so_far.hints.push(shrink(hint, size))
     board.add(shrink(hint, size))
+    solver.add(shrink(hint, size))
     expected = model.settle(so_far, model.starting_marks(so_far))
     expect board.settle() == (expected is not none)
+    expect solver.settle() == (expected is not none)
     marks = expected else return
     expect board.plain_marks() == marks
     expect board.is_full() == marks.all(cell => cell.size == 1)
+    expect solver.is_full() == board.is_full()
+    for place in 0..size * size {
+      cell = Cell { row: place / size, column: place % size }
+      expect solver.marks(cell) == board.marks(cell)
+    }
   }
-}
-
-test "a line with too many orderings is left alone" {
-  (max_orderings, expected) = each((1, "[1, 2, 3]"), (2, "[3]"))
-  size = 4
-  var board = Board(size, max_orderings)
-  line = Line { direction: :row, index: 0 }
-  board.add(:clue(Clue { line, end: :start, count: 2 }))
-  board.add(:given(line.cell(3), 4))
-  expect board.settle()
-  expect "{board.marks(line.cell(0)).list()}" == expected
 }

@@ -5,12 +5,13 @@ pub type Difficulty = easy | medium | hard | expert
 
 pub fn Difficulty.allows_guesses(self) -> Bool { self is :expert }
 
-// Returns the most orderings of one line that a reader may have to work through.
-pub fn Difficulty.max_orderings(self, size: GridSize) -> Size {
+// Returns the most orderings of one line that a reader may have to work through, or none if there's
+// no limit.
+pub fn Difficulty.max_orderings(self, size: GridSize) -> Size? {
   match self {
     :easy => max(size - 2, 1)
     :medium => max(size - 2, 1).pow(2)
-    :hard | :expert => Size.largest()
+    :hard | :expert => none
   }
 }
 

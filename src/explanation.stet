@@ -6,7 +6,7 @@ import ./steps { Step }
 
 // Returns none if the steps can't finish the puzzle. The solution only saves trying right guesses.
 pub fn explain(puzzle: Puzzle, solution: Grid) -> List<Step>? {
-  var board = Board(puzzle.size, Size.largest()), taken = List<Step>()
+  var board = Board(puzzle.size), taken = List<Step>()
 
   // A reader sees the given towers before taking any step.
   for hint in puzzle.hints {

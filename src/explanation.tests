@@ -1,6 +1,7 @@
 import random
 import ./model
 import ./puzzle { Clue, GridSize, Line }
+import ./solver { Solver }
 import ./squares
 
 // Returns a puzzle that has most of its clues and few of its towers, and one of its solutions.
@@ -51,10 +52,10 @@ test "ruling out guesses in any order finishes the same puzzles as the explanati
   size = 5
   for seed in seeds {
     (sample, solution) = random_puzzle(size, seed)
-    var board = Board(size, Size.largest())
-    for hint in sample.hints { board.add(hint) }
-    expect board.settle()
-    guessing.rule_out_wrong_guesses(edit board, solution)
-    expect board.is_full() == (explain(sample, solution) is not none)
+    var trial = Solver(size, none)
+    for hint in sample.hints { trial.add(hint) }
+    expect trial.settle()
+    trial.rule_out_wrong_guesses(solver.solved_marks(solution))
+    expect trial.is_full() == (explain(sample, solution) is not none)
   }
 }

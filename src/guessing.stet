@@ -7,25 +7,6 @@ import ./heights { Heights }
 import ./puzzle { Cell, Grid, Height }
 import ./steps { Deduction, Guess }
 
-// Rules out wrong guesses until the board is full, or none of them reaches a dead end. The board
-// has to be settled, and to have a solution.
-pub fn rule_out_wrong_guesses(edit board: Board, solution: Grid) {
-  loop {
-    var progressed = false
-    for (cell, height) in wrong_choices(board, solution) {
-      if board.marks(cell).count() != 2 { continue }  // An earlier guess has filled it.
-      var trial = copy board
-      trial.restrict(cell, Heights.only(height))
-      if trial.settle() { continue }
-      rule_out(edit board, cell, height)
-      if not board.settle() { panic("a board that has a solution reached a dead end") }
-      progressed = true
-    }
-
-    if not progressed { return }
-  }
-}
-
 // Returns the guess that reaches a dead end in the fewest deductions. The board has to be settled.
 pub fn shortest_wrong_guess(board: Board, solution: Grid) -> Guess? {
   wrong_choices(board, solution)

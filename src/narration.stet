@@ -9,7 +9,7 @@ import ./steps { DeadEnd, Deduction, Guess, Step }
 const page_width = 80
 
 // A step lists its orderings if there are this few, so an easy or a medium puzzle's always do.
-const max_listed = Difficulty.medium.max_orderings(puzzle.max_size)
+const max_listed = Difficulty.medium.max_orderings(puzzle.max_size) else panic("medium has a limit")
 
 pub fn narrate(shown: Puzzle, explanation: [Step]) -> Text {
   var text = ""
@@ -108,7 +108,7 @@ fn removed_heights(deduction: Deduction) -> Heights {
 
 fn list_orderings(size: GridSize, clues: [Clue], marks: LineMarks) -> List<Text> {
   var counts: Clues = [0, 0]
-  for clue in clues { counts[Int(clue.end)] = u8(clue.count) }
+  for clue in clues { readings.add_clue(edit counts, clue.end, clue.count) }
   readings.of_size(size).list(counts, heights.to_bits(marks)).map(towers => towers.hex(size))
 }
 

@@ -11,18 +11,21 @@ import ./heights { LineBits, lanes }
 import ./orderings { Orderings }
 import ./puzzle { End, GridSize, max_size }
 
-// A line's clues at its start and its finish.
-pub type Clues = [Count; 2]
+// The counts at a line's start and its finish. Each is 0 if there's no clue.
+pub type Clues = [ClueCount; 2]
+type ClueCount = u8 where it <= clashing
+
+const clashing = max_size + 1  // No ordering fits an end that has two different clues.
 
 type Lane = u8 where it < lanes
 type Source = u8 where it < line_size
 
 data Reading {
   near_end: u8 where it < 2,
-  counts: [[Count; 10]; 2],  // what the near and the far clue become
-  cells: [Lane; line_size],  // the position that each of the eight stands for
-  sources: [Source; lanes],  // and which of the eight each position is
-  caps: LineBits,            // the most that a position's marks can come to
+  counts: [[Count; clashing + 1]; 2],  // what the near and the far clue become
+  cells: [Lane; line_size],            // the position that each of the eight stands for
+  sources: [Source; lanes],            // and which of the eight each position is
+  caps: LineBits,                      // the most that a position's marks can come to
 }
 
 // All that's precomputed for one size. Bit p of a mask is position p.
@@ -45,6 +48,13 @@ const allowed_by_clue: [[[LineBits; max_size]; 2]; max_size] = arrays.map(
   })),
 )
 
+pub inline fn add_clue(edit clues: Clues, end: End, count: Int) {
+  require 1 <= count <= max_size
+
+  edit held = clues[Int(end)]
+  held = if (held == 0) | (held == count) { u8(count) } else { clashing }
+}
+
 pub fn of_size(size: GridSize) -> read Readings { by_size[size - 1] }
 
 // Returns the heights that a clue leaves possible in a line that nothing else is known about.
@@ -63,6 +73,24 @@ pub inline fn Readings.supported(self, clues: Clues, marks: LineBits) -> LineBit
   })
 
   @line_marks(found)
+}
+
+// The same, but returns none if more orderings remain than the limit.
+pub inline fn Readings.supported_if_few(
+  self,
+  clues: Clues,
+  marks: LineBits,
+  limit: Size,
+) -> LineBits? {
+  var found = [u16(0); lanes], total = 0
+  @for_each_reading(clues, marks, (reading, fitting) => {
+    total += fitting.count()
+    if total > limit { return false }
+    reading.add_marks(fitting.supported(), edit found)
+    true
+  })
+
+  if total > limit { none } else { @line_marks(found) }
 }
 
 // Counts the orderings that remain, but may stop anywhere above the limit.

@@ -6,8 +6,8 @@ import ./plain/orderings as plain_orderings
 import ./puzzle { Height }
 
 type SmallSize = Int where 1 <= it <= 6
-type ClueCount = Int where 1 <= it <= 6
-type Change = clue(End, ClueCount) | remove(List<(u8, u8)>) | place(u8, u8)
+type SmallCount = Int where 1 <= it <= 6
+type Change = clue(End, SmallCount) | remove(List<(u8, u8)>) | place(u8, u8)
 
 fn as_ints(towers: [Height]) -> List<Int> { towers.map(height => Int(height)) }
 
@@ -16,11 +16,6 @@ fn as_digits(towers: [Int]) -> Int {
 }
 
 fn blank(size: GridSize) -> LineBits { heights.to_bits(heights.blank_line(size)) }
-
-fn shows(towers: [Int], clues: Clues) -> Bool {
-  (clues[0] == 0 or clues[0] == model.seen(towers))
-    and (clues[1] == 0 or clues[1] == model.seen(towers.reversed()))
-}
 
 fn check(size: GridSize, clues: Clues, marks: LineMarks, expected: [List<Int>]) {
   (line, bits) = (of_size(size), heights.to_bits(marks))
@@ -39,7 +34,12 @@ test "it agrees with a plain list of orderings" (size: SmallSize, changes: List<
   var fitting = model.orderings(size), marks = heights.blank_line(size), clues: Clues = [0, 0]
   for change in changes {
     match change {
-      :clue(end, count) => clues[Int(end)] = u8(count)
+      :clue(end, count) => {
+        add_clue(edit clues, end, count)
+        fitting.retain(
+          line => model.seen(if end is :start { line } else { line.reversed() }) == count
+        )
+      }
       :remove(towers) => for (a, b) in towers.first_items(6) {
         (at, height) = (Int(a) % size, Int(b) % size + 1)
         marks[at] = marks[at].without(Heights.only(height))
@@ -52,7 +52,7 @@ test "it agrees with a plain list of orderings" (size: SmallSize, changes: List<
       }
     }
 
-    check(size, clues, marks, fitting.filter(line => shows(line, clues)))
+    check(size, clues, marks, fitting)
   }
 }
 

@@ -2,12 +2,12 @@
 import parallel
 import random { Rng }
 import ./audit
-import ./board { Board }
 import ./difficulty { Difficulty }
 import ./explanation
-import ./guessing
-import ./puzzle { Grid, GridSize, Hint, Puzzle }
+import ./puzzle { Grid, GridSize, Puzzle }
+import ./thinning
 import ./solutions
+import ./solver { Solver }
 import ./squares
 import ./steps { Step }
 
@@ -60,52 +60,16 @@ fn explained(draft: Draft) -> Entry {
 // Returns none if the puzzle turns out easier than it should be.
 fn attempt(size: GridSize, wanted: Difficulty, edit rng: Rng) -> Draft? {
   solution = squares.random_grid(size, edit rng)
-  all_hints = puzzle.all_hints(solution)
-
-  // The clues go first, since earlier hints are the likelier to be kept.
-  var candidates = copy all_hints
-  rng.shuffle(edit candidates)
-  candidates.sort_by(hint => hint is :given(_, _))
-
-  blank = Board(size, wanted.max_orderings(size))
-  needed = needed_hints(wanted, solution, blank, [], candidates)
-  if wanted.easier() is some(level) and is_finished_at(size, level, needed) { return none }
-  hints = all_hints.filter(hint => needed.has(hint))
+  hints = thinning.needed_hints(wanted, solution, edit rng)
+  if wanted.easier() is some(level) and is_finished_at(size, level, hints) { return none }
   Draft { puzzle: Puzzle { size, hints }, solution }
 }
 
-// A deduction that's open to a reader stays open until it's made, so their order doesn't matter.
 // The explanation always takes the easiest step, and so stays within any level that finishes.
-fn is_finished_at(size: GridSize, level: Difficulty, hints: [Hint]) -> Bool {
+simd fn is_finished_at(size: GridSize, level: Difficulty, hints: [puzzle.Hint]) -> Bool {
   require not level.allows_guesses()
 
-  var board = Board(size, level.max_orderings(size))
-  for hint in hints { board.add(hint) }
-  board.settle() and board.is_full()
-}
-
-// Returns the candidates that the board needs besides the added hints, with none to spare. All of
-// them together have to be enough.
-//
-// The result is what dropping each candidate in turn would leave, from the last to the first, as a
-// hint never makes a puzzle harder. But halving the list (Junker's QuickXplain) lets each trial
-// start from a board that's partly solved, and drops a run of spare hints in one trial.
-fn needed_hints(
-  wanted: Difficulty,
-  solution: Grid,
-  take start: Board,
-  added: [Hint],
-  candidates: [Hint],
-) -> List<Hint> {
-  var board = start
-  for hint in added { board.add(hint) }
-  if not board.settle() { panic("the hints of a solved grid reached a dead end") }
-  if wanted.allows_guesses() { guessing.rule_out_wrong_guesses(edit board, solution) }
-
-  if board.is_full() { return [] }
-  if candidates.size == 1 { return copy candidates }
-
-  (early, late) = (candidates[..candidates.size / 2], candidates[candidates.size / 2..])
-  needed_late = needed_hints(wanted, solution, board, early, late)
-  needed_hints(wanted, solution, board, needed_late, early) + needed_late
+  var solver = Solver(size, level.max_orderings(size))
+  for hint in hints { solver.add(hint) }
+  solver.settle() and solver.is_full()
 }

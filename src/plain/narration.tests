@@ -4,13 +4,14 @@ import ./catalog { Catalog }
 import ../difficulty { Difficulty }
 import ../heights { Heights, LineMarks }
 import ./orderings { Orderings }
+import ./setter
 import ../puzzle { Cell, Clue, Direction, End, Height, Line, Puzzle }
 import ../steps { DeadEnd, Deduction, Guess, Step }
 
 const page_width = 80
 
 // A step lists its orderings if there are this few, so an easy or a medium puzzle's always do.
-const max_listed = Difficulty.medium.max_orderings(puzzle.max_size)
+const max_listed = setter.max_orderings(Difficulty.medium, puzzle.max_size)
 
 pub fn narrate(catalog: Catalog, shown: Puzzle, explanation: [Step]) -> Text {
   var text = ""

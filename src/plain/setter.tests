@@ -44,7 +44,7 @@ fn attempt(catalog: Catalog, wanted: Difficulty, edit rng: Rng) -> Entry? {
   rng.shuffle(edit candidates)
   candidates.sort_by(hint => hint is :given(_, _))
 
-  blank = Board(catalog, wanted.max_orderings(catalog.size))
+  blank = Board(catalog, max_orderings(wanted, catalog.size))
   needed = needed_hints(catalog, wanted, blank, [], candidates)
   sparse = Puzzle { size: catalog.size, hints: all_hints.filter(hint => needed.has(hint)) }
   taken = explanation.explain(catalog, sparse) else panic("the hints were chosen to finish it")
@@ -84,6 +84,14 @@ fn grade(size: GridSize, explanation: [Step]) -> Difficulty {
     if deduction.reason is :orderings(count) { longest = max(longest, count) }
   }
 
-  if longest <= Difficulty.easy.max_orderings(size) { return :easy }
-  if longest <= Difficulty.medium.max_orderings(size) { :medium } else { :hard }
+  if longest <= max_orderings(Difficulty.easy, size) { return :easy }
+  if longest <= max_orderings(Difficulty.medium, size) { :medium } else { :hard }
+}
+
+pub fn max_orderings(level: Difficulty, size: GridSize) -> Size {
+  match level {
+    :easy => max(size - 2, 1)
+    :medium => max(size - 2, 1).pow(2)
+    :hard | :expert => Size.largest()
+  }
 }
