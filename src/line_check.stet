@@ -1,6 +1,7 @@
-// Checks a step against one line by trying its orderings in turn, with no bitsets or ranks.
+// Checks a step against one line without the solver's bitsets or ranks.
 import ./heights { Heights, LineMarks }
-import ./puzzle { Clue, GridSize, Height, count_visible, is_ordering, visible }
+import ./puzzle { Clue, GridSize, Height, Position, is_ordering, visible }
+import ./reach { Ends }
 
 pub spec fn fits(marks: LineMarks, towers: [Height]) -> Bool {
   towers.size <= puzzle.max_size and every at in 0..towers.size { marks[at].has(towers[at]) }
@@ -15,58 +16,46 @@ pub spec fn remains(size: GridSize, clues: [Clue], marks: LineMarks, towers: [He
 
 // Says whether all the orderings that remain under `before` also fit `after`.
 pub fn keeps_orderings(size: GridSize, clues: [Clue], before: LineMarks, after: LineMarks) -> Bool {
-  claim if result {
+  tested claim if result {
     every towers: List<Height> {
       if remains(size, clues, before, towers) { fits(after, towers) }
     }
   }
 
-  var start = List<Height>()
-  keeps_those_from(size, clues, before, after, edit start, Heights {})
-}
-
-// Does the same for the orderings that begin with `start`, whose heights are in `used`.
-fn keeps_those_from(
-  size: GridSize,
-  clues: [Clue],
-  before: LineMarks,
-  after: LineMarks,
-  edit start: List<Height>,
-  used: Heights,
-) -> Bool {
-  require start.size <= size
-  proved require every height in 1..=9 {
-    if used.has(height) { start.has(height) }
-  }
-
-  claim start == old start
-  claim if result {
-    every towers: List<Height> {
-      if remains(size, clues, before, towers) and towers[..start.size] == start {
-        fits(after, towers)
-      }
-    }
-  }
-
-  if start.size == size {
-    for at, height in start {
-      if not after[at].has(height) {
-        return clues.any(clue => count_visible(start, clue.end) != clue.count)
-      }
-    }
-
-    return true
-  }
-
-  choices = before[start.size].without(used)
-  for height in 1..=size {
-    if not choices.has(height) { continue }
-    start.push(height)
-    is_kept =
-      keeps_those_from(size, clues, before, after, edit start, used.union(Heights.only(height)))
-    _ = start.pop()
-    if not is_kept { return false }
+  ends = ends_of(size, clues)
+  for at in 0..size {
+    removed = before[at].without(after[at])
+    if removed.is_empty() or is_ruled_out_by_singles(size, before, at, removed) { continue }
+    var supposed = copy before
+    supposed[at] = removed
+    if not reach.has_no_ordering(ends, supposed) { return false }
   }
 
   true
+}
+
+fn ends_of(size: GridSize, clues: [Clue]) -> Ends {
+  var ends = Ends { size, start: 0, finish: 0 }
+  for clue in clues {
+    if clue.end is :start { ends.start = clue.count } else { ends.finish = clue.count }
+  }
+
+  ends
+}
+
+fn is_ruled_out_by_singles(
+  size: GridSize,
+  marks: LineMarks,
+  at: Position,
+  removed: Heights,
+) -> Bool {
+  var placed = Heights {}, elsewhere = Heights {}
+  for other in 0..size {
+    if other == at { continue }
+    elsewhere = elsewhere.union(marks[other])
+    if marks[other].count() == 1 { placed = placed.union(marks[other]) }
+  }
+
+  removed.without(placed).is_empty()
+    or not Heights.up_to(size).without(elsewhere.union(removed)).is_empty()
 }

@@ -1,5 +1,7 @@
+import random
 import ./model
-import ./puzzle { End, Line, Puzzle }
+import ./plain/line_check as plain_check
+import ./puzzle { End, Line, Puzzle, count_visible }
 
 const top_row = Line { direction: :row, index: 0 }
 
@@ -19,4 +21,34 @@ test "it accepts just the removals that no remaining ordering supports" {
       expect keeps_orderings(4, clues, before, after) == left.all(towers => towers[at] != height)
     }
   }
+}
+
+test "at every size, it gives the answer that trying each ordering does" {
+  size = each(1..=9)
+  var rng = random.new(size)
+  var towers: List<Height> = List.filled_by(size, at => at + 1)
+  var accepted = 0
+  for _ in 0..300 {
+    rng.shuffle(edit towers)
+    clues = End.all
+      .filter(_ => rng.chance(0.7))
+      .map(end => Clue { line: top_row, end, count: count_visible(towers, end) })
+    var before = heights.no_marks
+    for at, height in towers {
+      before[at] = Heights { bits: u16.wrap(rng.next()) }.within(Heights.up_to(size))
+      if rng.chance(0.9) { before[at] = before[at].union(Heights.only(height)) }
+    }
+
+    var after = copy before
+    for _ in 0..rng.between(1, 2) {
+      at = rng.below(size)
+      after[at] = after[at].without(Heights.only(rng.between(1, size)))
+    }
+
+    expected = plain_check.keeps_orderings(size, clues, before, after)
+    expect keeps_orderings(size, clues, before, after) == expected
+    accepted += Int(expected)
+  }
+
+  expect 0 < accepted < 300
 }

@@ -61,7 +61,7 @@ pub spec fn visible(towers: [Height], end: End) -> Int {
   seen_from_start(if end is :start { towers } else { towers.reversed() })
 }
 
-spec fn seen_from_start(towers: [Height]) -> Int {
+pub spec fn seen_from_start(towers: [Height]) -> Int {
   last = towers.last() else return 0
   in_front = towers[..towers.size - 1]
   seen_from_start(in_front) + if every other in in_front { other < last } { 1 } else { 0 }
