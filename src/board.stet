@@ -47,7 +47,7 @@ pub fn Board.add(edit self, hint: Hint) {
 // Also makes the deduction that follows from the clue by itself, if that removes anything.
 pub fn Board.add_clue(edit self, clue: Clue) -> Deduction? {
   slot = @slot(clue.line)
-  readings.add_clue(edit @lines[slot].clues, clue.end, clue.count)
+  readings.add_clue(edit @lines[slot].clues[Int(clue.end)], u8(clue.count))
   @unstudied |= u32(1) << slot
 
   before = @lines[slot].marks
@@ -113,11 +113,11 @@ fn Board.deduce(edit self) -> Progress {
 }
 
 fn LineState.recount(edit self, size: GridSize) {
-  @count = readings.of_size(size).count(@clues, heights.to_bits(@marks), Size.largest())
+  @count = readings.count(size, @clues, heights.to_bits(@marks))
 }
 
 simd fn LineState.supported(self, size: GridSize) -> LineMarks {
-  heights.to_marks(readings.of_size(size).supported(@clues, heights.to_bits(@marks)))
+  heights.to_marks(readings.supported(size, @clues, heights.to_bits(@marks)))
 }
 
 fn Board.apply(edit self, deduction: Deduction) -> Deduction {

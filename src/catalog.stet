@@ -1,5 +1,5 @@
 // Ranks all the orderings of a line of eight, and holds a bitset over those ranks for each clue and
-// for each cell's marks. src/readings.stet fits the other sizes to this one.
+// for each cell's marks. src/eights.stet and src/readings.stet fit the other sizes to this one.
 //
 // An ordering is read from the end that its tallest tower is nearer to. It's then a choice of four
 // heights for the near half, an arrangement of those, and an arrangement of the far half. A block
@@ -8,7 +8,7 @@
 // its near arrangement's bit and its far arrangement's bit are both set. That takes 384 bytes, and
 // an intersection is still an `&`.
 import arrays
-import ./puzzle { Height, count_visible }
+import ./puzzle { End, Height }
 
 pub const line_size = 8
 pub const block_count = 56
@@ -25,7 +25,12 @@ pub type Row = [u64; 8]
 pub type Bitset = [Row; 6]
 
 // How many towers a clue sees, or 0 if there's no clue.
-pub type Count = u8 where it <= 9
+pub type Count = u8 where it <= impossible
+pub const impossible = 10
+
+// The height of a ninth tower that stands between a clue and the line, or 0 if there's none. The
+// line's heights from that one up are then really one taller.
+pub type InFront = Int where 0 <= it <= 9
 
 // A half's cells are counted from its own end of the line, and its heights' levels from the lowest.
 // Arrangement a gives cell c the level (a % 4) ^ swaps[a / 4][c]. So the four arrangements of a row
@@ -63,26 +68,65 @@ pub const by_level: [[Row; 5]; 4] = arrays.filled_by(
   )
 )
 
-pub const by_near_clue: [Bitset; 10] = arrays.filled_by(
-  count => bitset_where(
-    (_, half, towers) => half is :far or count == 0 or count_visible(towers, :start) == count
-  )
-)
+// The bitsets for a clue at each half's end, by `clue_number`.
+pub const by_clue: [ClueBitsets; 2] = [clue_bitsets(:near), clue_bitsets(:far)]
+type ClueBitsets = [Bitset; 10 * (impossible + 1)]
 
-// With no far clue, only the first block of each choice is used, so no ordering is in a set twice.
-pub const by_far_clue: [Bitset; 10] = arrays.filled_by(
-  count => bitset_where((block, half, towers) => match half {
-    _ if count == 0 => block.seen_across == 1
-    :near => count_visible(towers.filter(h => h > block.halves[1][3]), :finish) == block.seen_across
-    :far => count_visible(towers, :start) + block.seen_across == count
-  })
-)
+pub inline fn clue_number(in_front: InFront, count: Count) -> u64 {
+  u64(in_front * (impossible + 1) + count)
+}
 
-// Returns the near half's towers and then the far half's, each from its own end of the line.
-pub fn ordering(rank: Rank) -> [Height; line_size] {
+// Returns the towers from the near end to the far one.
+pub inline fn ordering(rank: Rank) -> [Height; line_size] {
   block = blocks[rank.block]
   (near, far) = (arranged(block.halves[0], rank.near), arranged(block.halves[1], rank.far))
-  arrays.filled_by(at => if at < 4 { near[at] } else { far[at - 4] })
+  arrays.filled_by(at => if at < 4 { near[at] } else { far[line_size - 1 - at] })
+}
+
+fn clue_bitsets(end: Half) -> ClueBitsets {
+  var bitsets: ClueBitsets = [[[0; 8]; 6]; 10 * (impossible + 1)]
+  for number, block in blocks {
+    for place in 0..48 {
+      (row, word) = (place / 8, place % 8)
+      towers = arranged(block.halves[word / 4], 4 * row + word % 4)
+      for in_front in 0..=9 {
+        counts = counts_allowed(block, Half.all[word / 4], towers, end, in_front)
+        for count in 0..impossible {
+          bitsets[Int(clue_number(in_front, u8(count)))][row][word] |= ((counts >> count) & 1)
+            << number
+        }
+      }
+    }
+  }
+
+  bitsets
+}
+
+// Returns a bit for each count that one half's towers allow a clue, and bit 0 for there being none.
+// If the far clue is missing or can't see past a 9, only the first block of each choice is used, so
+// that no ordering is in a set twice.
+fn counts_allowed(block: Block, half: Half, towers: [Height], end: Half, in_front: InFront) -> u64 {
+  unseen = u64(Int(end is :near or block.seen_across == 1))
+  if in_front > line_size { return 0b11 * unseen }
+  first = Int(in_front > 0) + count_seen(towers, :start, in_front)
+  across = count_seen(towers, :finish, max(in_front, block.halves[1][3]))
+  unseen | match (end, half) {
+    (:near, :near) => u64(1) << first
+    (:near, :far) => ~u64(1)
+    (:far, :near) => if across == block.seen_across { ~u64(1) } else { 0 }
+    (:far, :far) => u64(1) << (first + block.seen_across)
+  }
+}
+
+// Counts the visible towers that have at least some height.
+fn count_seen(towers: [Height], end: End, lowest: Int) -> Int {
+  var count = 0, tallest = lowest - 1
+  for step in 0..4 {
+    height = towers[if end is :start { step } else { 3 - step }]
+    if height > tallest { (count, tallest) = (count + 1, height) }
+  }
+
+  count
 }
 
 inline fn arranged(levels: [Height; 4], arrangement: Arrangement) -> [Height; 4] {
@@ -107,10 +151,4 @@ fn blocks_where(test: fn(Block) -> Bool) -> u64 {
   var word: u64 = 0
   for number, block in blocks { word |= u64(Int(test(block))) << number }
   word
-}
-
-fn bitset_where(test: fn(Block, Half, [Height]) -> Bool) -> Bitset {
-  arrays.filled_by(row => arrays.filled_by(word => blocks_where(block => {
-    test(block, Half.all[word / 4], arranged(block.halves[word / 4], 4 * row + word % 4))
-  })))
 }

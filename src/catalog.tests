@@ -10,26 +10,37 @@ fn has_rank(bitset: Bitset, rank: Rank) -> Bool {
   ((near & far) >> rank.block) & 1 == 1
 }
 
-// Returns the towers from the near end to the far one.
-fn in_line(rank: Rank) -> List<Int> {
-  towers = ordering(rank).map(height => Int(height))
-  towers[..4] + towers[4..].reversed()
+// Returns the count that a clue at the start of the towers sees.
+fn seen_behind(in_front: Int, towers: [Int]) -> Int {
+  if in_front == 0 { return model.seen(towers) }
+  model.seen([in_front] + towers.map(height => height + Int(height >= in_front)))
 }
 
-test "a far clue's bitset holds each ordering that shows its count, once" {
-  count = each(0..=9)
-  found = all_ranks().filter(rank => has_rank(by_far_clue[count], rank)).map(rank => in_line(rank))
-  expected = model.orderings(line_size).filter(
-    towers => towers[..4].has(line_size) and (count == 0 or model.seen(towers.reversed()) == count)
-  )
+fn towers_of(rank: Rank) -> List<Int> { ordering(rank).map(height => Int(height)) }
 
-  expect found.sorted() == expected
+test "a far clue's bitset holds each ordering that shows its count, once" {
+  in_front = each(0..=9)
+  ranks = all_ranks()
+  all = model.orderings(line_size).filter(towers => towers[..4].has(line_size))
+  counts = all.map(towers => seen_behind(in_front, towers.reversed()))
+  for count in 0..=impossible {
+    bitset = by_clue[1][Int(clue_number(in_front, u8(count)))]
+    found = ranks.filter(rank => has_rank(bitset, rank)).map(rank => towers_of(rank))
+    var expected = List<List<Int>>()
+    for at, towers in all {
+      if count == 0 or counts[at] == count { expected.push(towers) }
+    }
+
+    expect found.sorted() == expected
+  }
 }
 
 test "a near clue's bitset holds just the ranks that show its count" {
+  in_front = each(0..=9)
   for rank in all_ranks() {
-    seen = model.seen(in_line(rank))
-    for count, bitset in by_near_clue {
+    seen = seen_behind(in_front, towers_of(rank))
+    for count in 0..=impossible {
+      bitset = by_clue[0][Int(clue_number(in_front, u8(count)))]
       expect has_rank(bitset, rank) == (count == 0 or count == seen)
     }
   }

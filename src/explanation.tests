@@ -1,6 +1,7 @@
 import random
 import ./model
 import ./puzzle { Clue, GridSize, Line }
+import ./small_solver { SmallSolver }
 import ./solver { Solver }
 import ./squares
 
@@ -52,10 +53,11 @@ test "ruling out guesses in any order finishes the same puzzles as the explanati
   size = 5
   for seed in seeds {
     (sample, solution) = random_puzzle(size, seed)
-    var trial = Solver(size, none)
+    var trial = SmallSolver(size), solved = SmallSolver(size)
     for hint in sample.hints { trial.add(hint) }
-    expect trial.settle()
-    trial.rule_out_wrong_guesses(solver.solved_marks(solution))
+    for hint in puzzle.all_hints(solution) { solved.add(hint) }
+    expect trial.settle(none)
+    trial.rule_out_wrong_guesses(solved)
     expect trial.is_full() == (explain(sample, solution) is not none)
   }
 }

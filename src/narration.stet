@@ -108,8 +108,8 @@ fn removed_heights(deduction: Deduction) -> Heights {
 
 fn list_orderings(size: GridSize, clues: [Clue], marks: LineMarks) -> List<Text> {
   var counts: Clues = [0, 0]
-  for clue in clues { readings.add_clue(edit counts, clue.end, clue.count) }
-  readings.of_size(size).list(counts, heights.to_bits(marks)).map(towers => towers.hex(size))
+  for clue in clues { counts[Int(clue.end)] = u8(clue.count) }
+  readings.list(size, counts, heights.to_bits(marks)).map(towers => towers.hex(size))
 }
 
 // Returns the start of a sentence about a line, such as "shows 3 from the left, and ".

@@ -7,8 +7,8 @@ import ./catalog { Bitset, Count, Rank, Row, block_count, swaps }
 
 pub type Orderings { rows: Bitset }
 
-// The marks of the near half and then of the far half. Bit h - 1 stands for height h.
-pub type Marks = [u8; catalog.line_size]
+// The marks of a line's cells, a byte each from the near end on. Bit h - 1 stands for height h.
+pub type Marks = u64
 
 // Says which cell each row of arrangements gives a level, as `swaps` gives each cell its level.
 const unswaps: [[u8; 4]; 6] = arrays.map(
@@ -17,17 +17,23 @@ const unswaps: [[u8; 4]; 6] = arrays.map(
 )
 
 // Intersects the bitsets of a line's two clues and its eight cells.
-pub inline fn Orderings.fitting(near_clue: Count, far_clue: Count, marks: Marks) -> Orderings {
+pub inline fn Orderings.fitting(near_clue: u64, far_clue: u64, marks: Marks) -> Orderings {
   var rows: Bitset = [[0; 8]; 6]
-  (near, far) = (catalog.by_near_clue[near_clue], catalog.by_far_clue[far_clue])
+  (near, far) = (catalog.by_clue[0][Int(near_clue)], catalog.by_clue[1][Int(far_clue)])
   for row in 0..6 {
     for k in 0..8 { rows[row][k] = near[row][k] & far[row][k] }
   }
 
   for cell in 0..4 {
     var levels: Row = [0; 8]
-    for k in 0..4 { levels[k] = catalog.by_marks[0][marks[cell]][k] }
-    for k in 0..4 { levels[4 + k] = catalog.by_marks[1][marks[4 + cell]][k] }
+    for k in 0..4 {
+      levels[k] = catalog.by_marks[0][u8.wrap(marks >> (8 * cell))][k]
+    }
+
+    for k in 0..4 {
+      levels[4 + k] = catalog.by_marks[1][u8.wrap(marks >> (56 - 8 * cell))][k]
+    }
+
     for row in 0..6 {
       for k in 0..8 { rows[row][k] &= levels[k ^ Int(swaps[row][cell])] }
     }
@@ -52,14 +58,17 @@ pub inline fn Orderings.supported(self) -> Marks {
   }
 
   // The blocks leave a word's top byte free, and the sum carries into it if any of them is set.
-  var found: Row = [0; 8], marks: Marks = [0; 8]
+  var found: Row = [0; 8], marks = [u8(0); 8]
   for height in 0..8 {
     flag = u64(1) << (block_count + height)
     for k in 0..8 { found[k] |= (with_height[height][k] +% (flag - 1)) & flag }
   }
 
-  for k in 0..8 { marks[k] = u8(found[k] >> block_count) }
-  marks
+  for k in 0..8 {
+    marks[k] = u8(found[if k < 4 { k } else { 11 - k }] >> block_count)
+  }
+
+  marks.load_le64(0)
 }
 
 // Each block has its near arrangements times its far ones. Those numbers are added up for all the

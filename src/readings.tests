@@ -18,26 +18,25 @@ fn as_digits(towers: [Int]) -> Int {
 fn blank(size: GridSize) -> LineBits { heights.to_bits(heights.blank_line(size)) }
 
 fn check(size: GridSize, clues: Clues, marks: LineMarks, expected: [List<Int>]) {
-  (line, bits) = (of_size(size), heights.to_bits(marks))
-  expect line.count(clues, bits, expected.size) == expected.size
-  expect expected.is_empty() or line.count(clues, bits, expected.size - 1) == expected.size
-  expect line.list(clues, bits) == expected.map(towers => as_digits(towers))
-  var supported: LineBits = [0; lanes]
+  bits = heights.to_bits(marks)
+  expect count(size, clues, bits) == expected.size
+  expect list(size, clues, bits) == expected.map(towers => as_digits(towers))
+  var used: LineBits = [0; lanes]
   for towers in expected {
-    for at, height in towers { supported[at] |= u16(1) << height }
+    for at, height in towers { used[at] |= u16(1) << height }
   }
 
-  expect line.supported(clues, bits) == supported
+  expect supported(size, clues, bits) == used
 }
 
 test "it agrees with a plain list of orderings" (size: SmallSize, changes: List<Change>) {
   var fitting = model.orderings(size), marks = heights.blank_line(size), clues: Clues = [0, 0]
   for change in changes {
     match change {
-      :clue(end, count) => {
-        add_clue(edit clues, end, count)
+      :clue(end, seen) => {
+        add_clue(edit clues[Int(end)], u8(seen))
         fitting.retain(
-          line => model.seen(if end is :start { line } else { line.reversed() }) == count
+          line => model.seen(if end is :start { line } else { line.reversed() }) == seen
         )
       }
       :remove(towers) => for (a, b) in towers.first_items(6) {
@@ -71,9 +70,9 @@ test "at every size and with every pair of clues, it agrees with a bit for each 
       at = rng.below(plain.size)
       marks[at] = marks[at].without(Heights.only(1 + rng.below(plain.size)))
       set.keep_marks(plain, marks)
-      (line, bits) = (of_size(plain.size), heights.to_bits(marks))
-      expect line.count(clues, bits, Size.largest()) == set.count()
-      expect line.supported(clues, bits) == heights.to_bits(set.supported(plain))
+      bits = heights.to_bits(marks)
+      expect count(plain.size, clues, bits) == set.count()
+      expect supported(plain.size, clues, bits) == heights.to_bits(set.supported(plain))
       if set.count() < 20 {
         check(plain.size, clues, marks, set.list(plain).map(t => as_ints(t)))
       }
@@ -85,16 +84,16 @@ test "at every size and with every pair of clues, it agrees with a bit for each 
 
 test "at the largest size, the clues' counts are the Stirling numbers of the first kind" {
   for at, expected in [362_880, 40_320, 109_584, 118_124, 67_284, 22_449, 4536, 546, 36, 1] {
-    expect of_size(9).count([u8(at), 0], blank(9), Size.largest()) == expected
-    expect of_size(9).count([0, u8(at)], blank(9), Size.largest()) == expected
+    expect count(9, [u8(at), 0], blank(9)) == expected
+    expect count(9, [0, u8(at)], blank(9)) == expected
   }
 
   var marks = blank(9)
   marks[each(0..9)] = u16(1) << each(1..=9)
-  expect of_size(9).count([0, 0], marks, Size.largest()) == 40_320
+  expect count(9, [0, 0], marks) == 40_320
 }
 
-expect of_size(9).list([0, 9], blank(9)) == [0x9_8765_4321]
+expect list(9, [0, 9], blank(9)) == [0x9_8765_4321]
 
 test "a clue by itself keeps tall towers away from its end" {
   expect heights.to_marks(allowed_by(5, :start, 4))[..5].map(marks => marks.list())

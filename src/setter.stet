@@ -7,7 +7,6 @@ import ./explanation
 import ./puzzle { Grid, GridSize, Puzzle }
 import ./thinning
 import ./solutions
-import ./solver { Solver }
 import ./squares
 import ./steps { Step }
 
@@ -60,16 +59,6 @@ fn explained(draft: Draft) -> Entry {
 // Returns none if the puzzle turns out easier than it should be.
 fn attempt(size: GridSize, wanted: Difficulty, edit rng: Rng) -> Draft? {
   solution = squares.random_grid(size, edit rng)
-  hints = thinning.needed_hints(wanted, solution, edit rng)
-  if wanted.easier() is some(level) and is_finished_at(size, level, hints) { return none }
+  hints = try thinning.thin(wanted, solution, edit rng)
   Draft { puzzle: Puzzle { size, hints }, solution }
-}
-
-// The explanation always takes the easiest step, and so stays within any level that finishes.
-simd fn is_finished_at(size: GridSize, level: Difficulty, hints: [puzzle.Hint]) -> Bool {
-  require not level.allows_guesses()
-
-  var solver = Solver(size, level.max_orderings(size))
-  for hint in hints { solver.add(hint) }
-  solver.settle() and solver.is_full()
 }

@@ -1,50 +1,98 @@
 import random
 import ./difficulty { Difficulty }
+import ./nine_solver { NineSolver }
 import ./plain/board { Board }
 import ./plain/catalog as plain_catalog
 import ./plain/guessing
 import ./plain/setter
-import ./puzzle { Clue, Line }
+import ./puzzle { Clue, GridSize, Line }
+import ./small_solver { SmallSolver }
 import ./squares
 
 test "a line with too many orderings is left alone" {
   (max_orderings, expected) = each((1, "[1, 2, 3]"), (2, "[3]"))
-  var solver = Solver(4, max_orderings)
+  var solver = SmallSolver(4)
   line = Line { direction: :row, index: 0 }
   solver.add(:clue(Clue { line, end: :start, count: 2 }))
   solver.add(:given(line.cell(3), 4))
-  expect solver.settle()
+  expect solver.settle(max_orderings)
   expect "{solver.marks(line.cell(0)).list()}" == expected
 }
 
-test "as a grid's hints are added, it gets as far as the plain version at each level" {
-  set_time_limit(120s)
-  catalog = plain_catalog.Catalog(each(1..=9))
-  (size, level) = (catalog.size, each(Difficulty.all))
-  var rng = random.new(size)
-  solution = squares.random_grid(size, edit rng)
-  var hints = puzzle.all_hints(solution), solver = Solver(size, level.max_orderings(size))
+fn expect_same_marks<S: Solver>(solver: S, board: Board) {
+  for place in 0..board.size * board.size {
+    cell = Cell { row: place / board.size, column: place % board.size }
+    expect solver.marks(cell) == board.marks(cell)
+  }
+
+  expect solver.is_full() == board.is_full()
+}
+
+fn follow_grid<S: Solver>(blank: S, size: GridSize, level: Difficulty) {
+  catalog = plain_catalog.Catalog(size)
+  var rng = random.new(size), solver = copy blank, solved = copy blank
+  var hints = puzzle.all_hints(squares.random_grid(size, edit rng))
   var board = Board(catalog, setter.max_orderings(level, size))
+  for hint in hints { solved.add(hint) }
   rng.shuffle(edit hints)
   for hint in hints {
     solver.add(hint)
     board.add(catalog, hint)
-    expect solver.settle() and board.settle(catalog)
+    expect solver.settle(level.max_orderings(size)) and board.settle(catalog)
     if level.allows_guesses() {
-      solver.rule_out_wrong_guesses(solved_marks(solution))
+      solver.rule_out_wrong_guesses(solved)
       guessing.rule_out_wrong_guesses(edit board, catalog)
     }
 
-    for place in 0..size * size {
-      cell = Cell { row: place / size, column: place % size }
-      expect solver.marks(cell) == board.marks(cell)
+    expect_same_marks(solver, board)
+  }
+}
+
+test "as a grid's hints are added, it gets as far as the plain version at each level" {
+  set_time_limit(120s)
+  (size, level) = (each(1..=9), each(Difficulty.all))
+  if size == 9 {
+    follow_grid(NineSolver(), 9, level)
+  } else {
+    follow_grid(SmallSolver(size), size, level)
+  }
+}
+
+fn follow_two_grids<S: Solver>(blank: S, size: GridSize) {
+  catalog = plain_catalog.Catalog(size)
+  var rng = random.new(size)
+  for _ in 0..5 {
+    var hints = puzzle.all_hints(squares.random_grid(size, edit rng))
+    hints.append(puzzle.all_hints(squares.random_grid(size, edit rng)))
+    rng.shuffle(edit hints)
+    var solver = copy blank, board = Board(catalog, catalog.ordering_count)
+    for hint in hints {
+      solver.add(hint)
+      board.add(catalog, hint)
+      is_alive = board.settle(catalog)
+      expect solver.settle(none) == is_alive
+      if not is_alive { break }
+      expect_same_marks(solver, board)
     }
   }
 }
 
+test "two grids' hints reach a dead end when they do in the plain version" {
+  size = each(2..=9)
+  if size == 9 {
+    follow_two_grids(NineSolver(), 9)
+  } else {
+    follow_two_grids(SmallSolver(size), size)
+  }
+}
+
 test "two different clues at one end are a dead end" {
-  var solver = Solver(each(4, 9), none)
-  line = Line { direction: :row, index: 0 }
-  for count in [3, 2] { solver.add(:clue(Clue { line, end: :finish, count })) }
-  expect not solver.settle()
+  var small = SmallSolver(4), nine = NineSolver()
+  for count in [3, 2] {
+    hint: Hint = :clue(Clue { line: Line { direction: :row, index: 0 }, end: :finish, count })
+    small.add(hint)
+    nine.add(hint)
+  }
+
+  expect not small.settle(none) and not nine.settle(none)
 }

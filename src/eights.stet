@@ -1,0 +1,75 @@
+// A line of eight with its clues, read from whichever ends its tallest tower may be nearer to.
+//
+// A shorter line stands in for one of eight by being followed by towers that are shorter than its
+// own, in falling order.
+import arrays
+import ./catalog { Count, InFront, line_size }
+import ./orderings { Marks, Orderings }
+import ./puzzle { Height }
+
+pub type ShortSize = Int where 1 <= it <= line_size
+
+// The marks start at the front.
+pub data Eight { marks: Marks, in_front: InFront = 0, front_clue: Count, back_clue: Count }
+
+// The marks of the towers that follow a line of each size.
+pub const padding: [Marks; line_size + 1] = arrays.filled_by(size => {
+  var marks: Marks = 0
+  for at in size..line_size { marks |= u64(1) << (8 * at + line_size - 1 - at) }
+  marks
+})
+
+// Returns what a clue comes to if it sees more towers, or fewer.
+pub inline fn seeing_more(count: Count, more: Int) -> Count {
+  seen = Int(count) + more
+  if count == 0 { 0 } else if 1 <= seen <= line_size { u8(seen) } else { catalog.impossible }
+}
+
+// Returns the heights that each cell has in at least one of the orderings that remain.
+pub inline fn Eight.supported(self) -> Marks {
+  var found: Marks = 0
+  @for_each_end((is_from_back, fitting) => { found |= turned(fitting.supported(), is_from_back) })
+  found
+}
+
+// Also adds the orderings to a total. Once that's above the limit, the result means nothing.
+pub inline fn Eight.supported_if_few(self, edit total: Int, limit: Size) -> Marks {
+  var found: Marks = 0
+  @for_each_end((is_from_back, fitting) => {
+    total += fitting.count()
+    if total <= limit { found |= turned(fitting.supported(), is_from_back) }
+  })
+
+  found
+}
+
+pub inline fn Eight.count(self) -> Int {
+  var total = 0
+  @for_each_end((_, fitting) => { total += fitting.count() })
+  total
+}
+
+// Visits the orderings that remain, each from the front.
+pub inline fn Eight.for_each(self, visit: fn([Height; line_size])) {
+  @for_each_end((is_from_back, fitting) => fitting.for_each(rank => {
+    var towers = catalog.ordering(rank)
+    if is_from_back { towers.reverse() }
+    visit(towers)
+  }))
+}
+
+pub inline fn turned(marks: Marks, is_turned: Bool) -> Marks {
+  if is_turned { marks.swap_bytes() } else { marks }
+}
+
+inline fn Eight.for_each_end(self, visit: fn(Bool, Orderings)) {
+  front = catalog.clue_number(@in_front, @front_clue)
+  back = catalog.clue_number(0, @back_clue)
+  var tallest = @marks & 0x8080_8080_8080_8080
+  while tallest != 0 {
+    is_from_back = u32.wrap(tallest) == 0
+    tallest = if is_from_back { 0 } else { tallest & 0xffff_ffff_0000_0000 }
+    near = if is_from_back { back } else { front }
+    visit(is_from_back, Orderings.fitting(near, near ^ front ^ back, turned(@marks, is_from_back)))
+  }
+}
