@@ -1,41 +1,29 @@
-// A puzzle that's being explained: each cell's pencil marks, and each line's clues.
+// A puzzle that's being explained, a step at a time.
 //
 // A deduction narrows one line, and so the marks of the lines that cross it. Those are then looked
 // at again, until nothing changes.
-import ./heights { Heights, LineMarks }
-import ./puzzle { Cell, Clue, GridSize, Hint, Line }
-import ./readings { Clues }
+import ./heights { Heights, LineBits }
+import ./puzzle { Cell, Clue, GridSize, Hint, max_size }
+import ./readings
+import ./sheet { Sheet }
 import ./singles
-import ./steps { DeadEnd, Deduction }
+import ./steps { DeadEnd, Deduction, Reason }
 
-type LineState {
-  line: Line,
-  marks: LineMarks,
-  clues: Clues = [0, 0],
-  count: Size = Size.largest(),  // of the orderings, when they were last counted
-}
-
-// Each cell's marks are held twice, by its row and by its column. Bit i of a mask is lines[i].
 pub type Board {
   pub readonly size: GridSize,
-  lines: List<LineState>,
-  unscanned: u32 = 0,   // the lines that have changed since they were scanned for singles
-  unstudied: u32 = 0,   // and since their orderings were read
+  sheet: Sheet,
+  counts: [u32; 2 * max_size] = [0; 2 * max_size],  // of each line's orderings
+  uncounted: u32 = 0,  // the lines that have changed since then
+  unscanned: u32 = 0,  // since they were scanned for singles
+  unstudied: u32 = 0,  // and since their orderings were read
   scan_from: Size = 0,  // scans go round the lines, so that each gathers several changes
 }
 
 pub type Progress = deduced(Deduction) | dead_end(DeadEnd) | stuck
 
-pub fn Board.new(size: GridSize) -> Board {
-  lines = puzzle.lines(size).map(line => LineState { line, marks: heights.blank_line(size) })
-  Board { size, lines }
-}
-
-pub fn Board.marks(self, cell: Cell) -> Heights { @lines[cell.row].marks[cell.column] }
-
-pub fn Board.is_full(self) -> Bool {
-  @lines[..@size].all(row => row.marks[..@size].all(marks => marks.count() == 1))
-}
+pub fn Board.new(size: GridSize) -> Board { Board { size, sheet: Sheet(size) } }
+pub fn Board.marks(self, cell: Cell) -> Heights { @sheet.marks(cell) }
+pub fn Board.is_full(self) -> Bool { @sheet.is_full() }
 
 pub fn Board.add(edit self, hint: Hint) {
   match hint {
@@ -46,88 +34,73 @@ pub fn Board.add(edit self, hint: Hint) {
 
 // Also makes the deduction that follows from the clue by itself, if that removes anything.
 pub fn Board.add_clue(edit self, clue: Clue) -> Deduction? {
-  slot = @slot(clue.line)
-  readings.add_clue(edit @lines[slot].clues[Int(clue.end)], u8(clue.count))
+  slot = sheet.slot_of(clue.line)
+  after = @sheet.add_clue(@size, clue)
+  @uncounted |= u32(1) << slot
   @unstudied |= u32(1) << slot
-
-  before = @lines[slot].marks
-  var after = heights.to_marks(readings.allowed_by(@size, clue.end, clue.count))
-  for at, marks in before { after[at] = after[at].within(marks) }
-  if after == before { return none }
-  @apply(Deduction { line: clue.line, reason: :clue(clue), before, after })
+  if after == @sheet.lines[slot] { none } else { @apply(slot, :clue(clue), after) }
 }
 
 // Removes all but these heights from a cell.
 pub fn Board.restrict(edit self, cell: Cell, allowed: Heights) {
-  marks = @marks(cell).within(allowed)
-  if marks == @marks(cell) { return }
-  column_slot = @size + cell.column
-  @lines[cell.row].marks[cell.column] = marks
-  @lines[column_slot].marks[cell.row] = marks
-  changed = (u32(1) << cell.row) | (u32(1) << column_slot)
-  @unscanned |= changed
-  @unstudied |= changed
+  @note_changes(@sheet.restrict(cell, allowed))
 }
 
-// Like `deduce`, but it counts every line first. So it sees a dead end at once, and the line that
-// it reads really has the fewest orderings. That's slower, and gives a simpler way to the same end.
-pub fn Board.deduce_easiest(edit self) -> Progress {
-  for edit state in @lines {
-    state.recount(@size)
-    if state.count == 0 {
-      return :dead_end(DeadEnd { line: state.line, marks: state.marks })
-    }
+// Returns the first line that has no ordering. A reader who's following a guess asks before each
+// step, so as to stop as soon as possible.
+pub simd fn Board.find_dead_end(edit self) -> DeadEnd? {
+  while @uncounted != 0 {
+    slot = @uncounted.trailing_zeros()
+    @counts[slot] = u32(readings.count(@size, @sheet.clues[slot], @sheet.lines[slot]))
+    if @counts[slot] == 0 { return @dead_end_in(slot) }
+    @uncounted &= @uncounted - 1
   }
 
-  @deduce()
+  none
 }
 
-// Makes one deduction. Singles come first, and then the line that had the fewest orderings when it
-// was last counted.
-fn Board.deduce(edit self) -> Progress {
+// Makes one deduction. Singles come first, and then the line that has the fewest orderings.
+pub simd fn Board.deduce_easiest(edit self) -> Progress {
   while @take_unscanned() is some(slot) {
-    (line, before) = (@lines[slot].line, @lines[slot].marks)
-    match singles.scan(@size, before) {
-      :narrowed(reason, after) => return :deduced(@apply(Deduction { line, reason, before, after }))
-      :impossible => return :dead_end(DeadEnd { line, marks: before })
+    match singles.scan(@size, @sheet.lines[slot]) {
+      :narrowed(reason, after) => return :deduced(@apply(slot, reason, after))
+      :impossible => return :dead_end(@dead_end_in(slot))
       :nothing => {}
     }
   }
 
+  if @find_dead_end() is some(dead_end) { return :dead_end(dead_end) }
   while @shortest_unstudied() is some(slot) {
+    // No ordering has the heights that go, so this line then has nothing more to give.
     @unstudied &= ~(u32(1) << slot)
-    @lines[slot].recount(@size)
-    (line, before, count) = (@lines[slot].line, @lines[slot].marks, @lines[slot].count)
-    if count == 0 { return :dead_end(DeadEnd { line, marks: before }) }
-    after = @lines[slot].supported(@size)
-    if after == before { continue }
-
-    deduction = @apply(Deduction { line, reason: :orderings(count), before, after })
-
-    // No ordering had the heights that went, so this line has nothing more to give.
-    @unstudied &= ~(u32(1) << slot)
-    return :deduced(deduction)
+    after = readings.supported(@size, @sheet.clues[slot], @sheet.lines[slot])
+    if after != @sheet.lines[slot] {
+      return :deduced(@apply(slot, :orderings(@counts[slot]), after))
+    }
   }
 
   :stuck
 }
 
-fn LineState.recount(edit self, size: GridSize) {
-  @count = readings.count(size, @clues, heights.to_bits(@marks))
+// A deduction leaves its own line's orderings as they were.
+inline fn Board.apply(edit self, slot: Int, reason: Reason, after: LineBits) -> Deduction {
+  before = heights.to_marks(@sheet.lines[slot])
+  @note_changes(@sheet.narrow(slot, after))
+  @unscanned |= u32(1) << slot
+  Deduction { line: sheet.line_in(slot), reason, before, after: heights.to_marks(after) }
 }
 
-simd fn LineState.supported(self, size: GridSize) -> LineMarks {
-  heights.to_marks(readings.supported(size, @clues, heights.to_bits(@marks)))
+inline fn Board.note_changes(edit self, lines: u32) {
+  @uncounted |= lines
+  @unscanned |= lines
+  @unstudied |= lines
 }
 
-fn Board.apply(edit self, deduction: Deduction) -> Deduction {
-  for at in 0..@size { @restrict(deduction.line.cell(at), deduction.after[at]) }
-  deduction
+fn Board.dead_end_in(self, slot: Int) -> DeadEnd {
+  DeadEnd { line: sheet.line_in(slot), marks: heights.to_marks(@sheet.lines[slot]) }
 }
 
-fn Board.slot(self, line: Line) -> Size { Int(line.direction) * @size + line.index }
-
-fn Board.take_unscanned(edit self) -> Size? {
+inline fn Board.take_unscanned(edit self) -> Size? {
   if @unscanned == 0 { return none }
   ahead = @unscanned >> @scan_from
   slot = if ahead != 0 { @scan_from + ahead.trailing_zeros() } else { @unscanned.trailing_zeros() }
@@ -136,14 +109,13 @@ fn Board.take_unscanned(edit self) -> Size? {
   slot
 }
 
-fn Board.shortest_unstudied(self) -> Size? {
+// A tie goes to the lower slot.
+inline fn Board.shortest_unstudied(self) -> Size? {
   if @unstudied == 0 { return none }
-  var best = @unstudied.trailing_zeros(), left = @unstudied
-  while left != 0 {
-    slot = left.trailing_zeros()
-    if @lines[slot].count < @lines[best].count { best = slot }
-    left &= left - 1
+  var best = u32.max_value()
+  for slot, count in @counts {
+    best = min(best, if (@unstudied >> slot) & 1 == 1 { (count <<% 5) | u32(slot) } else { best })
   }
 
-  best
+  Int(best % 32)
 }

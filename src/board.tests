@@ -1,5 +1,5 @@
 import ./model
-import ./puzzle { End, Puzzle }
+import ./puzzle { End, Line, Puzzle }
 import ./small_solver { SmallSolver }
 import ./solver { Solver }
 

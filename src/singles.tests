@@ -1,11 +1,11 @@
 // Reads marks such as "12 3 123".
-fn marks_of(text: Str) -> LineMarks {
+fn marks_of(text: Str) -> LineBits {
   var marks = heights.no_marks
   for at, word in text.words().list() {
     for digit in word.bytes { marks[at] = marks[at].union(Heights.only(Int(digit - '0'))) }
   }
 
-  marks
+  heights.to_bits(marks)
 }
 
 expect scan(4, marks_of("1 1234 4 123")) == :narrowed(:placed, marks_of("1 23 4 23"))
