@@ -1,48 +1,57 @@
 // Draws a grid in plain text, with its clues around the edge.
-import ./puzzle { Cell, End, Grid, Height, Line, Puzzle }
+import ./puzzle { Cell, Clue, Grid, GridSize, Puzzle }
 
-pub fn unsolved(shown: Puzzle) -> Text {
-  draw(shown, cell => {
-    for hint in shown.hints {
-      if hint is :given(given, height) and given == cell { return some(height) }
-    }
+// Has a row of text for each side's clues, each row of cells and each rule between them.
+type Canvas { size: GridSize, bytes: List<u8> }
 
-    none
-  })
-}
+pub fn unsolved(shown: Puzzle) -> Text { Canvas(shown).text() }
 
 pub fn solved(shown: Puzzle, solution: Grid) -> Text {
-  draw(shown, cell => solution[cell.row][cell.column])
-}
-
-fn draw(shown: Puzzle, tower: fn(Cell) -> Height?) -> Text {
-  rule = "  +" + "---+".repeat(shown.size)
-  var rows: List<Text> = [column_clues(shown, :start), rule]
-  for row in 0..shown.size {
-    line = Line { direction: :row, index: row }
-    var text = "{clue_digit(shown, line, :start)} |"
-    for column in 0..shown.size { text.add(" {digit(tower(line.cell(column)))} |") }
-    rows.push("{text} {clue_digit(shown, line, :finish)}")
-    rows.push(rule)
+  var canvas = Canvas(shown)
+  for row, towers in solution {
+    for column, height in towers { canvas.put_tower(Cell { row, column }, height) }
   }
 
-  rows.push(column_clues(shown, :finish))
-  rows.map(row => "{row.trim_end()}\n").join("")
+  canvas.text()
 }
 
-fn column_clues(shown: Puzzle, end: End) -> Text {
-  var text = " "
-  for index in 0..shown.size {
-    text.add("   {clue_digit(shown, Line { direction: :column, index }, end)}")
+fn Canvas.new(shown: Puzzle) -> Canvas {
+  size = shown.size
+  (margin, rule, cells) =
+    (" ".repeat(width(size)), "  +{"---+".repeat(size)}  ", "  |{"   |".repeat(size)}  ")
+  var canvas = Canvas { size, bytes: concat([margin, rule, (cells + rule).repeat(size), margin]) }
+  for hint in shown.hints {
+    match hint {
+      :clue(clue) => canvas.put_clue(clue)
+      :given(cell, height) => canvas.put_tower(cell, height)
+    }
   }
 
+  canvas
+}
+
+fn width(size: GridSize) -> Size { 4 * size + 5 }
+
+fn Canvas.put_clue(edit self, clue: Clue) {
+  (along, edge) = (clue.line.index + 1, if clue.end is :start { 0 } else { @size + 1 })
+  if clue.line.direction is :row {
+    @put(along, edge, clue.count)
+  } else {
+    @put(edge, along, clue.count)
+  }
+}
+
+fn Canvas.put_tower(edit self, cell: Cell, height: Int) {
+  @put(cell.row + 1, cell.column + 1, height)
+}
+
+// The clues' rows and columns are 0 and size + 1.
+fn Canvas.put(edit self, row: Int, column: Int, digit: Int) {
+  @bytes[2 * row * width(@size) + 4 * column] = '0' + u8(digit)
+}
+
+fn Canvas.text(self) -> Text {
+  var text = ""
+  for row in @bytes.chunks(width(@size)) { text.add("{row.trim_end().utf8_lossy()}\n") }
   text
-}
-
-fn clue_digit(shown: Puzzle, line: Line, end: End) -> Text {
-  digit(shown.clues_of(line).first_where(clue => clue.end == end)?.count)
-}
-
-fn digit(number: Int?) -> Text {
-  if number is some(n) { "{n}" } else { " " }
 }

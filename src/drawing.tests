@@ -1,4 +1,4 @@
-import ./puzzle { Clue }
+import ./puzzle { Clue, Line }
 
 const sample = Puzzle {
   size: 3,

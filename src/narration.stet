@@ -1,125 +1,171 @@
 // Puts an explanation into numbered sentences.
-import unicode/wrapping
+import arrays
 import ./difficulty { Difficulty }
 import ./heights { Heights, LineMarks }
-import ./puzzle { Cell, Clue, Direction, End, GridSize, Height, Line, Puzzle }
+import ./orderings { for_each_bit }
+import ./puzzle { Cell, Clue, Direction, End, GridSize, Line, Position, Puzzle, max_size }
 import ./readings { Clues }
+import ./sheet
 import ./steps { DeadEnd, Deduction, Guess, Step }
 
 const page_width = 80
 
 // A step lists its orderings if there are this few, so an easy or a medium puzzle's always do.
-const max_listed = Difficulty.medium.max_orderings(puzzle.max_size) else panic("medium has a limit")
+const max_listed = Difficulty.medium.max_orderings(max_size) else panic("medium has a limit")
 
-pub fn narrate(shown: Puzzle, explanation: [Step]) -> Text {
-  var text = ""
+// Writes each sentence into one buffer that it reuses, and then wraps it onto the page.
+type Narrator {
+  page: Text,
+  sentence: Text = "",
+  indent: Size = 0,  // of the current paragraph's rows
+  size: GridSize,
+  clues: [Clues; 2 * max_size] = [[0, 0]; 2 * max_size],
+}
+
+// Adds the explanation to the end of a page.
+pub fn narrate(take page: Text, shown: Puzzle, explanation: [Step]) -> Text {
+  var narrator = Narrator { page, size: shown.size }
+  for hint in shown.hints {
+    if hint is :clue(clue) {
+      narrator.clues[sheet.slot_of(clue.line)][Int(clue.end)] = u8(clue.count)
+    }
+  }
+
   for index, step in explanation {
-    label = "{index + 1}.".pad_start(4)
-    text.add(match step {
-      :deduce(deduction) => paragraph(label, describe_deduction(shown, deduction))
-      :guess(guess) => narrate_guess(shown, label, guess)
-    })
+    narrator.begin_step(index + 1)
+    match step {
+      :deduce(deduction) => narrator.tell_deduction(deduction)
+      :guess(guess) => narrator.tell_guess(guess)
+    }
   }
 
-  text
+  take narrator.page
 }
 
-fn narrate_guess(shown: Puzzle, label: Str, guess: Guess) -> Text {
-  cell = cell_name(guess.cell)
-  margin = " ".repeat(label.size)
-  var text = paragraph(label, ["Guess that {cell} is {guess.height}."])
+fn Narrator.begin_step(edit self, number: Int) {
+  start = @page.size
+  @add_spaces(Int(number < 10) + Int(number < 100))
+  @page.add("{number}. ")
+  @indent = @page.size - start
+}
+
+fn Narrator.tell_guess(edit self, guess: Guess) {
+  margin = @indent
+  @sentence.add("Guess that ")
+  @add_cell(guess.cell)
+  @sentence.add(" is {guess.height}")
+  @end_sentence()
   for deduction in guess.deductions {
-    text.add(paragraph("{margin} -", describe_deduction(shown, deduction)))
+    @begin_bullet(margin)
+    @tell_deduction(deduction)
   }
 
-  text.add(paragraph("{margin} -", [describe_dead_end(shown, guess.dead_end)]))
-  conclusion = "That's a dead end. Undo the guess, and note that {cell} isn't {guess.height}."
-  text + paragraph(margin, [conclusion])
+  @begin_bullet(margin)
+  @tell_dead_end(guess.dead_end)
+  @indent = margin
+  @add_spaces(margin)
+  @sentence.add("That's a dead end. Undo the guess, and note that ")
+  @add_cell(guess.cell)
+  @sentence.add(" isn't {guess.height}")
+  @end_sentence()
 }
 
-// Starts each sentence on a new row, and hangs them all from the label.
-fn paragraph(label: Str, sentences: [Text]) -> Text {
-  var text = ""
-  room = F64(page_width - label.size - 1)
-  for sentence in sentences {
-    for row in wrapping.at_spaces(sentence, room, word => F64(word.size)) {
-      text.add(if text.is_empty() { "{label} {row}\n" } else { "{" ".repeat(label.size)} {row}\n" })
-    }
-  }
-
-  text
+fn Narrator.begin_bullet(edit self, margin: Size) {
+  @add_spaces(margin)
+  @page.add("- ")
+  @indent = margin + 2
 }
 
-fn describe_deduction(shown: Puzzle, deduction: Deduction) -> List<Text> {
-  [
-    "{line_name(deduction.line)} {describe_reason(shown, deduction)}.",
-    "So {describe_removals(deduction)}.",
-  ]
-}
-
-fn describe_reason(shown: Puzzle, deduction: Deduction) -> Text {
+fn Narrator.tell_deduction(edit self, deduction: Deduction) {
+  removed: LineMarks = arrays.filled_by(at => deduction.before[at].without(deduction.after[at]))
+  @add_line(deduction.line)
   match deduction.reason {
-    :clue(clue) => "shows {describe_clue(clue)}"
-    :placed => "already has its {height_list(removed_heights(deduction), "and")}"
-    :only_place(height) => "has only one place left for its {height}"
-    :orderings(count) => {
-      clues = shown.clues_of(deduction.line)
-      summary = "{showing(clues)}has {count.with_noun("ordering", "orderings")} left"
-      if count > max_listed { return summary }
-      "{summary}: {series(list_orderings(shown.size, clues, deduction.before), "and")}"
+    :clue(clue) => {
+      @sentence.add("shows ")
+      @add_clue(clue)
     }
-  }
-}
-
-fn describe_dead_end(shown: Puzzle, dead_end: DeadEnd) -> Text {
-  subject = "{line_name(dead_end.line)} {showing(shown.clues_of(dead_end.line))}"
-  marks = dead_end.marks[..shown.size].map(cell => digits(cell.list())).join("|")
-  "{subject}has no ordering that fits its marks: {marks}."
-}
-
-// Cells that lose the same heights share a clause.
-fn describe_removals(deduction: Deduction) -> Text {
-  var clauses = List<Text>(), losers = Map<Text, List<Text>>()
-  for at, after in deduction.after {
-    removed = deduction.before[at].without(after)
-    if removed.is_empty() { continue }
-    cell = cell_name(deduction.line.cell(at))
-    if after.single() is some(height) {
-      clauses.push("{cell} is {height}")
-    } else {
-      losers.get_or_insert(height_list(removed, "or"), []).push(cell)
+    :placed => {
+      var placed = Heights {}
+      for marks in removed { placed = placed.union(marks) }
+      @sentence.add("already has its ")
+      @add_heights(placed, " and ")
     }
+    :only_place(height) => @sentence.add("has only one place left for its {height}")
+    :orderings(count) => @add_orderings(deduction, count)
   }
 
-  for removed, cells in losers {
-    clauses.push(
-      "{series(cells, "and")} {if cells.size == 1 { "isn't" } else { "aren't" }} {removed}"
-    )
+  @end_sentence()
+  @add_spaces(@indent)
+  @add_removals(deduction.line, deduction.after, removed)
+  @end_sentence()
+}
+
+fn Narrator.add_orderings(edit self, deduction: Deduction, count: Size) {
+  @add_showing(deduction.line)
+  @sentence.add("has {count.with_noun("ordering", "orderings")} left")
+  if count > max_listed { return }
+  @sentence.add(": ")
+  clues = @clues[sheet.slot_of(deduction.line)]
+  for number, digits in readings.list(@size, clues, heights.to_bits(deduction.before)) {
+    @sentence.add_int(digits)
+    @add_separator(count - number - 1, " and ")
+  }
+}
+
+// Cells that lose the same heights share a clause. Bit p of a mask is position p.
+fn Narrator.add_removals(edit self, line: Line, after: LineMarks, removed: LineMarks) {
+  var solved: u16 = 0, narrowed: u16 = 0, before_clause = "So "[..]
+  for at in 0..max_size {
+    is_changed = not removed[at].is_empty()
+    solved |= u16(Int(is_changed & (after[at].count() == 1))) << at
+    narrowed |= u16(Int(is_changed)) << at
   }
 
-  clauses.join("; ")
+  narrowed &= ~solved
+  for_each_bit(solved, at => {
+    @sentence.add(replace(edit before_clause, "; "))
+    @add_cell(line.cell(at))
+    @sentence.add(" is ")
+    @add_heights(after[at], "")
+  })
+
+  while narrowed != 0 {
+    lost = removed[narrowed.trailing_zeros()]
+    var alike: u16 = 0
+    for at in 0..max_size { alike |= u16(Int(removed[at] == lost)) << at }
+    @sentence.add(replace(edit before_clause, "; "))
+    @add_cells(line, alike & narrowed)
+    @sentence.add(if (alike & narrowed).is_power_of_two() { " isn't " } else { " aren't " })
+    @add_heights(lost, " or ")
+    narrowed &= ~alike
+  }
 }
 
-fn removed_heights(deduction: Deduction) -> Heights {
-  var removed = Heights {}
-  for at, after in deduction.after { removed = removed.union(deduction.before[at].without(after)) }
-  removed
+fn Narrator.tell_dead_end(edit self, dead_end: DeadEnd) {
+  @add_line(dead_end.line)
+  @add_showing(dead_end.line)
+  @sentence.add("has no ordering that fits its marks: ")
+  for at, marks in dead_end.marks[..@size] {
+    if at > 0 { @sentence.push('|') }
+    marks.for_each(height => @add_digit(height))
+  }
+
+  @end_sentence()
 }
 
-fn list_orderings(size: GridSize, clues: [Clue], marks: LineMarks) -> List<Text> {
-  var counts: Clues = [0, 0]
-  for clue in clues { counts[Int(clue.end)] = u8(clue.count) }
-  readings.list(size, counts, heights.to_bits(marks)).map(towers => towers.hex(size))
+// Adds the start of a sentence about a line, such as "shows 3 from the left, and ".
+fn Narrator.add_showing(edit self, line: Line) {
+  [start, finish] = @clues[sheet.slot_of(line)]
+  if start == 0 and finish == 0 { return }
+  @sentence.add("shows ")
+  if start > 0 { @add_clue(Clue { line, end: :start, count: start }) }
+  if start > 0 and finish > 0 { @sentence.add(" and ") }
+  if finish > 0 { @add_clue(Clue { line, end: :finish, count: finish }) }
+  @sentence.add(", and ")
 }
 
-// Returns the start of a sentence about a line, such as "shows 3 from the left, and ".
-fn showing(clues: [Clue]) -> Text {
-  if clues.is_empty() { return "" }
-  "shows {series(clues.map(clue => describe_clue(clue)), "and")}, and "
-}
-
-fn describe_clue(clue: Clue) -> Text {
-  "{clue.count} from the {side_name(clue.line.direction, clue.end)}"
+fn Narrator.add_clue(edit self, clue: Clue) {
+  @sentence.add("{clue.count} from the {side_name(clue.line.direction, clue.end)}")
 }
 
 table side_name(direction: Direction, end: End) -> Str {
@@ -129,19 +175,56 @@ table side_name(direction: Direction, end: End) -> Str {
   :column | :finish => "bottom"
 }
 
-fn line_name(line: Line) -> Text {
-  "{if line.direction is :row { "Row" } else { "Column" }} {line.index + 1}"
+fn Narrator.add_line(edit self, line: Line) {
+  @sentence.add("{if line.direction is :row { "Row" } else { "Column" }} {line.index + 1} ")
 }
 
-fn cell_name(cell: Cell) -> Text { "r{cell.row + 1}c{cell.column + 1}" }
-fn digits(towers: [Height]) -> Text { towers.map(height => "{height}").join("") }
-
-fn height_list(set: Heights, conjunction: Str) -> Text {
-  series(set.list().map(height => "{height}"), conjunction)
+inline fn Narrator.add_cell(edit self, cell: Cell) {
+  @sentence.push('r')
+  @add_digit(cell.row + 1)
+  @sentence.push('c')
+  @add_digit(cell.column + 1)
 }
 
-// Joins words as in "1, 2 or 3".
-fn series(words: [Text], conjunction: Str) -> Text {
-  if words.size < 2 { return words.join("") }
-  "{words[..words.size - 1].join(", ")} {conjunction} {words[words.size - 1]}"
+fn Narrator.add_cells(edit self, line: Line, positions: u16) {
+  for_each_bit(positions, at => {
+    @add_cell(line.cell(at))
+    @add_separator((positions >> at).count_ones() - 1, " and ")
+  })
+}
+
+inline fn Narrator.add_heights(edit self, set: Heights, conjunction: Str) {
+  set.for_each(height => {
+    @add_digit(height)
+    @add_separator((set.bits >> height).count_ones() - 1, conjunction)
+  })
+}
+
+// Follows an item of a series such as "1, 2 or 3".
+inline fn Narrator.add_separator(edit self, items_left: Int, conjunction: Str) {
+  if items_left > 1 { @sentence.add(", ") } else if items_left == 1 { @sentence.add(conjunction) }
+}
+
+inline fn Narrator.add_digit(edit self, digit: Int) { @sentence.push('0' + u8(digit)) }
+
+fn Narrator.add_spaces(edit self, count: Size) {
+  for _ in 0..count { @page.push(' ') }
+}
+
+// Fills each row with as many words as fit. The first row's margin is already on the page.
+fn Narrator.end_sentence(edit self) {
+  @sentence.add(".\n")
+  room = page_width - @indent
+  var start = 0
+  while @sentence.size - 1 - start > room {
+    rest = @sentence.bytes[start..]
+    length = rest[..room + 1].find_last(' ') else rest.find(' ') else break
+    @page.add(@sentence[start..start + length])
+    @page.push('\n')
+    @add_spaces(@indent)
+    start += length + 1
+  }
+
+  @page.add(@sentence[start..])
+  @sentence.clear()
 }

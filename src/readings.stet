@@ -62,25 +62,25 @@ pub simd fn count(size: GridSize, clues: Clues, marks: LineBits) -> Size {
   total
 }
 
-// Lists the orderings that remain in dictionary order, with each height as a hexadecimal digit.
+// Lists the orderings that remain in dictionary order, with each height as a decimal digit.
 pub simd fn list(size: GridSize, clues: Clues, marks: LineBits) -> List<Int> {
   var found = List<Int>()
   if size <= line_size {
     short_line(size, clues, marks).for_each(towers => {
       var digits = 0
-      for height in towers[..size] { digits = 16 * digits + height - (line_size - size) }
+      for height in towers[..size] { digits = 10 * digits + height - (line_size - size) }
       found.push(digits)
     })
   } else {
     nine = Nine(clues, marks)
     nine.for_each_reading(eight => eight.for_each(towers => {
-      var digits = eight.in_front << (if nine.is_turned { 0 } else { 4 * line_size })
-      for at, height in towers {
-        place = if nine.is_turned { at + 1 } else { line_size - 1 - at }
-        digits += (height + Int(height >= eight.in_front)) << (4 * place)
+      var digits = if nine.is_turned { 0 } else { eight.in_front }
+      for at in 0..line_size {
+        height = towers[if nine.is_turned { line_size - 1 - at } else { at }]
+        digits = 10 * digits + height + Int(height >= eight.in_front)
       }
 
-      found.push(digits)
+      found.push(if nine.is_turned { 10 * digits + eight.in_front } else { digits })
     }))
   }
 

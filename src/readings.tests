@@ -12,7 +12,7 @@ type Change = clue(End, SmallCount) | remove(List<(u8, u8)>) | place(u8, u8)
 fn as_ints(towers: [Height]) -> List<Int> { towers.map(height => Int(height)) }
 
 fn as_digits(towers: [Int]) -> Int {
-  towers.map(h => "{h}").join("").parse_digits(16) else panic("no digits")
+  towers.map(h => "{h}").join("").parse_digits(10) else panic("no digits")
 }
 
 fn blank(size: GridSize) -> LineBits { heights.to_bits(heights.blank_line(size)) }
@@ -93,7 +93,7 @@ test "at the largest size, the clues' counts are the Stirling numbers of the fir
   expect count(9, [0, 0], marks) == 40_320
 }
 
-expect list(9, [0, 9], blank(9)) == [0x9_8765_4321]
+expect list(9, [0, 9], blank(9)) == [987_654_321]
 
 test "a clue by itself keeps tall towers away from its end" {
   expect heights.to_marks(allowed_by(5, :start, 4))[..5].map(marks => marks.list())
