@@ -40,13 +40,14 @@ test "after each hint, it and the solver settle where the model does" (
   hints: List<Hint>,
 ) {
   var board = Board(size), solver = SmallSolver(size), so_far = Puzzle { size, hints: [] }
+  var memo = solver.new_memo(:hard)
   for hint in hints.first_items(10) {
     so_far.hints.push(shrink(hint, size))
     board.add(shrink(hint, size))
     solver.add(shrink(hint, size))
     expected = model.settle(so_far, model.starting_marks(so_far))
     expect board.settle() == (expected is not none)
-    expect solver.settle(none) == (expected is not none)
+    expect solver.settle(edit memo) == (expected is not none)
     marks = expected else return
     expect board.plain_marks() == marks
     expect board.is_full() == marks.all(cell => cell.size == 1)

@@ -54,10 +54,11 @@ test "ruling out guesses in any order finishes the same puzzles as the explanati
   for seed in seeds {
     (sample, solution) = random_puzzle(size, seed)
     var trial = SmallSolver(size), solved = SmallSolver(size)
+    var memo = trial.new_memo(:expert)
     for hint in sample.hints { trial.add(hint) }
     for hint in puzzle.all_hints(solution) { solved.add(hint) }
-    expect trial.settle(none)
-    trial.rule_out_wrong_guesses(solved)
+    expect trial.settle(edit memo)
+    trial.rule_out_wrong_guesses(edit memo, solved)
     expect trial.is_full() == (explain(sample, solution) is not none)
   }
 }

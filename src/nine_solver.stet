@@ -1,6 +1,8 @@
 // The solver for size 9, whose marks take a vector for each line.
 import masks
+import ./difficulty { Difficulty }
 import ./heights { Heights, LineBits, lanes }
+import ./memo { Memo }
 import ./puzzle { Cell, Clue, Hint, max_size }
 import ./readings { Clues, Nine }
 import ./sheet { Sheet, rows }
@@ -15,6 +17,14 @@ pub type NineSolver {
 pub fn NineSolver.new() -> NineSolver { NineSolver { sheet: Sheet(max_size) } }
 
 pub NineSolver is Solver {
+  fn new_memo(self, level: Difficulty) -> Memo<LineBits> {
+    Memo(
+      level.max_orderings(max_size),
+      [u16(0); lanes],
+      if level.allows_guesses() { 11 } else { 9 },
+    )
+  }
+
   fn add(edit self, hint: Hint) {
     match hint {
       :clue(clue) => {
@@ -26,12 +36,16 @@ pub NineSolver is Solver {
     }
   }
 
-  fn settle(edit self, max_orderings: Size?) -> Bool {
-    if max_orderings is some(limit) { @settle_within(limit) } else { @settle_fully() }
+  fn settle(edit self, edit memo: Memo<LineBits>) -> Bool {
+    if memo.max_orderings is some(limit) {
+      @settle_within(edit memo, limit)
+    } else {
+      @settle_fully(edit memo)
+    }
   }
 
-  fn rule_out_wrong_guesses(edit self, solved: NineSolver) {
-    @try_guesses(solved.sheet.lines[..max_size])
+  fn rule_out_wrong_guesses(edit self, edit memo: Memo<LineBits>, solved: NineSolver) {
+    @try_guesses(edit memo, solved.sheet.lines[..max_size])
   }
 
   fn is_full(self) -> Bool { @sheet.is_full() }
@@ -39,7 +53,7 @@ pub NineSolver is Solver {
 }
 
 // Reading a line's orderings finds its singles too.
-simd fn NineSolver.settle_fully(edit self) -> Bool {
+simd fn NineSolver.settle_fully(edit self, edit memo: Memo<LineBits>) -> Bool {
   var unstudied = @unstudied, sweep = rows
   while unstudied != 0 {
     var left = unstudied & sweep
@@ -48,7 +62,7 @@ simd fn NineSolver.settle_fully(edit self) -> Bool {
     while left != 0 {
       slot = left.trailing_zeros()
       left &= left - 1
-      after = Nine(@sheet.clues[slot], @sheet.lines[slot]).narrowed(eight => eight.supported())
+      after = @narrowed(edit memo, slot, nine => nine.narrowed(eight => eight.supported()))
       if after[0] == 0 { return false }
       unstudied |= @sheet.narrow(slot, after)
     }
@@ -58,7 +72,7 @@ simd fn NineSolver.settle_fully(edit self) -> Bool {
   true
 }
 
-simd fn NineSolver.settle_within(edit self, limit: Size) -> Bool {
+simd fn NineSolver.settle_within(edit self, edit memo: Memo<LineBits>, limit: Size) -> Bool {
   var unstudied = @unstudied, unscanned = @unstudied, sweep = rows
   while unstudied != 0 {
     unstudied |= @use_singles(unscanned)
@@ -69,14 +83,17 @@ simd fn NineSolver.settle_within(edit self, limit: Size) -> Bool {
     while left != 0 {
       slot = left.trailing_zeros()
       left &= left - 1
-      var total = 0
-      after = Nine(@sheet.clues[slot], @sheet.lines[slot]).narrowed(eight => if total > limit {
-        0
-      } else {
-        eight.supported_if_few(edit total, limit)
+      after = @narrowed(edit memo, slot, nine => {
+        var total = 0
+        found = nine.narrowed(eight => if total > limit {
+          0
+        } else {
+          eight.supported_if_few(edit total, limit)
+        })
+
+        if total > limit { @sheet.lines[slot] } else { found }
       })
 
-      if total > limit { continue }
       if after[0] == 0 { return false }
       unscanned |= @sheet.narrow(slot, after)
     }
@@ -86,6 +103,23 @@ simd fn NineSolver.settle_within(edit self, limit: Size) -> Bool {
 
   @unstudied = 0
   true
+}
+
+inline fn NineSolver.narrowed(
+  self,
+  edit memo: Memo<LineBits>,
+  slot: Int,
+  narrow: fn(Nine) -> LineBits,
+) -> LineBits {
+  (clues, marks) = (@sheet.clues[slot], @sheet.lines[slot])
+  var hash = u64(marks[8]) *% 0x1656_67b1_9e37_79f9
+  for half, factor in [u64(0x9e37_79b9_7f4a_7c15), 0xc2b2_ae3d_27d4_eb4f] {
+    var word: u64 = 0
+    for k in 0..4 { word |= u64(marks[4 * half + k]) << (16 * k) }
+    hash +%= word *% factor
+  }
+
+  memo.narrowed(clues, marks, hash, () => narrow(Nine(clues, marks)))
 }
 
 // Starts from these lines, and returns those that it changed.
@@ -109,7 +143,7 @@ inline fn NineSolver.use_singles(edit self, start: u32) -> u32 {
 }
 
 // Goes round the cells that have two marks, until it has passed every row with no dead end.
-simd fn NineSolver.try_guesses(edit self, solution: [LineBits]) {
+simd fn NineSolver.try_guesses(edit self, edit memo: Memo<LineBits>, solution: [LineBits]) {
   require solution.size == max_size
 
   var harmless = [u16(0); max_size], idle = 0, row = 0
@@ -129,7 +163,7 @@ simd fn NineSolver.try_guesses(edit self, solution: [LineBits]) {
     right = Heights { bits: solution[row][cell.column] }
     var trial = copy self
     trial.unstudied = trial.sheet.restrict(cell, @sheet.marks(cell).without(right))
-    if trial.settle_fully() {
+    if trial.settle_fully(edit memo) {
       // A guess that this one implies can't lead any further than it did.
       for other in 0..max_size {
         harmless[other] |= masks.bitmask_x16(
@@ -138,7 +172,7 @@ simd fn NineSolver.try_guesses(edit self, solution: [LineBits]) {
       }
     } else {
       @unstudied = @sheet.restrict(cell, right)
-      if not @settle_fully() { panic("marks that fit a solution reached a dead end") }
+      if not @settle_fully(edit memo) { panic("marks that fit a solution reached a dead end") }
       (harmless, idle) = ([0; max_size], 0)
     }
   }

@@ -2,7 +2,9 @@
 import masks
 import ./catalog { Count, line_size }
 import ./eights { Eight, ShortSize }
+import ./difficulty { Difficulty }
 import ./heights { Heights }
+import ./memo { Memo }
 import ./orderings { Marks }
 import ./puzzle { Cell, Clue, Hint }
 import ./readings
@@ -30,6 +32,10 @@ pub fn SmallSolver.new(size: ShortSize) -> SmallSolver {
 }
 
 pub SmallSolver is Solver {
+  fn new_memo(self, level: Difficulty) -> Memo<Marks> {
+    Memo(level.max_orderings(@size), u64(0), 10)
+  }
+
   fn add(edit self, hint: Hint) {
     match hint {
       :clue(clue) => @add_clue(clue)
@@ -38,11 +44,17 @@ pub SmallSolver is Solver {
     }
   }
 
-  fn settle(edit self, max_orderings: Size?) -> Bool {
-    if max_orderings is some(limit) { @settle_within(limit) } else { @settle_fully() }
+  fn settle(edit self, edit memo: Memo<Marks>) -> Bool {
+    if memo.max_orderings is some(limit) {
+      @settle_within(edit memo, limit)
+    } else {
+      @settle_fully(edit memo)
+    }
   }
 
-  fn rule_out_wrong_guesses(edit self, solved: SmallSolver) { @try_guesses(solved.cells) }
+  fn rule_out_wrong_guesses(edit self, edit memo: Memo<Marks>, solved: SmallSolver) {
+    @try_guesses(edit memo, solved.cells)
+  }
 
   fn is_full(self) -> Bool {
     masks.bitmask_x64(k => @cells[k] & (@cells[k] -% 1) != 0) == 0
@@ -65,10 +77,12 @@ inline fn SmallSolver.add_clue(edit self, clue: Clue) {
   for at in 0..8 { @cells[first + at * stride] &= u8.wrap(allowed >> (8 * at)) }
 }
 
-simd fn SmallSolver.settle_fully(edit self) -> Bool { @settle_by(eight => eight.supported()) }
+simd fn SmallSolver.settle_fully(edit self, edit memo: Memo<Marks>) -> Bool {
+  @settle_by(edit memo, eight => eight.supported())
+}
 
-simd fn SmallSolver.settle_within(edit self, limit: Size) -> Bool {
-  @settle_by(eight => {
+simd fn SmallSolver.settle_within(edit self, edit memo: Memo<Marks>, limit: Size) -> Bool {
+  @settle_by(edit memo, eight => {
     var total = 0
     found = eight.supported_if_few(edit total, limit)
     if total > limit { eight.marks } else { found }
@@ -76,7 +90,11 @@ simd fn SmallSolver.settle_within(edit self, limit: Size) -> Bool {
 }
 
 // Singles are found in all the lines at once, for less than it costs to read one line's orderings.
-inline fn SmallSolver.settle_by(edit self, narrow: fn(Eight) -> Marks) -> Bool {
+inline fn SmallSolver.settle_by(
+  edit self,
+  edit memo: Memo<Marks>,
+  narrow: fn(Eight) -> Marks,
+) -> Bool {
   var cells = copy @cells, direction = 0
   loop {
     loop {
@@ -99,8 +117,11 @@ inline fn SmallSolver.settle_by(edit self, narrow: fn(Eight) -> Marks) -> Bool {
     while left != 0 {
       index = left.trailing_zeros()
       left &= left - 1
-      [front_clue, back_clue] = @clues[direction][index]
-      after = narrow(Eight { marks: lines.load_le64(8 * index), front_clue, back_clue })
+      (marks, clues) = (lines.load_le64(8 * index), @clues[direction][index])
+      after = memo.narrowed(clues, marks, marks *% 0x9e37_79b9_7f4a_7c15, () => {
+        narrow(Eight { marks, front_clue: clues[0], back_clue: clues[1] })
+      })
+
       if after == 0 { return false }
       lines.store_le64(8 * index, after)
     }
@@ -159,7 +180,7 @@ inline fn survey<stride>(cells: Cells, own: Cells) -> (Cells, Cells) {
 }
 
 // Goes round the cells that have two marks. Bit k of a mask is cells[k].
-simd fn SmallSolver.try_guesses(edit self, solved: Cells) {
+simd fn SmallSolver.try_guesses(edit self, edit memo: Memo<Marks>, solved: Cells) {
   var harmless: u64 = 0, passed: u64 = 0
   loop {
     untried = ~harmless & masks.bitmask_x64(k => {
@@ -175,12 +196,12 @@ simd fn SmallSolver.try_guesses(edit self, solved: Cells) {
       trial.cells[k] ^= if u8(k) == u8(at) { solved[k] } else { 0 }
     }
 
-    if trial.settle_fully() {
+    if trial.settle_fully(edit memo) {
       // A guess that this one implies can't lead any further than it did.
       harmless |= masks.bitmask_x64(k => trial.cells[k] & solved[k] == 0)
     } else {
       @cells[at] = solved[at]
-      if not @settle_fully() { panic("marks that fit a solution reached a dead end") }
+      if not @settle_fully(edit memo) { panic("marks that fit a solution reached a dead end") }
       harmless = 0
     }
   }

@@ -2,20 +2,26 @@
 //
 // A deduction that's open to a reader stays open until it's made, so their order doesn't matter. A
 // solver takes the rows that have changed, then the columns, and so on until nothing changes.
+import ./difficulty { Difficulty }
 import ./heights { Heights }
+import ./memo { Memo }
 import ./puzzle { Cell, Hint }
 
 pub trait Solver: Copy + Owned {
+  type Marks: Plain  // of one line
+
+  // Returns a memo that suits this solver and its copies, for a reader who works at this level.
+  new_memo(self, level: Difficulty) -> Memo<Self.Marks>
+
   // A clue also removes what it rules out by itself, however many orderings its line has.
   add(edit self, hint: Hint)
 
-  // Makes deductions until nothing changes, and returns false if they reach a dead end. A line that
-  // has more orderings than the limit is left until it has fewer.
-  settle(edit self, max_orderings: Size?) -> Bool
+  // Makes deductions until nothing changes, and returns false if they reach a dead end.
+  settle(edit self, edit memo: Memo<Self.Marks>) -> Bool
 
   // Rules out wrong guesses until none of them reaches a dead end. A guess is only made in a cell
   // that has two heights left. The marks have to be settled, and to fit those of `solved`.
-  rule_out_wrong_guesses(edit self, solved: Self)
+  rule_out_wrong_guesses(edit self, edit memo: Memo<Self.Marks>, solved: Self)
 
   is_full(self) -> Bool
   marks(self, cell: Cell) -> Heights

@@ -11,11 +11,11 @@ import ./squares
 
 test "a line with too many orderings is left alone" {
   (max_orderings, expected) = each((1, "[1, 2, 3]"), (2, "[3]"))
-  var solver = SmallSolver(4)
+  var solver = SmallSolver(4), memo = Memo(max_orderings, u64(0), 8)
   line = Line { direction: :row, index: 0 }
   solver.add(:clue(Clue { line, end: :start, count: 2 }))
   solver.add(:given(line.cell(3), 4))
-  expect solver.settle(max_orderings)
+  expect solver.settle(edit memo)
   expect "{solver.marks(line.cell(0)).list()}" == expected
 }
 
@@ -30,7 +30,7 @@ fn expect_same_marks<S: Solver>(solver: S, board: Board) {
 
 fn follow_grid<S: Solver>(blank: S, size: GridSize, level: Difficulty) {
   catalog = plain_catalog.Catalog(size)
-  var rng = random.new(size), solver = copy blank, solved = copy blank
+  var rng = random.new(size), solver = copy blank, solved = copy blank, memo = blank.new_memo(level)
   var hints = puzzle.all_hints(squares.random_grid(size, edit rng))
   var board = Board(catalog, setter.max_orderings(level, size))
   for hint in hints { solved.add(hint) }
@@ -38,9 +38,9 @@ fn follow_grid<S: Solver>(blank: S, size: GridSize, level: Difficulty) {
   for hint in hints {
     solver.add(hint)
     board.add(catalog, hint)
-    expect solver.settle(level.max_orderings(size)) and board.settle(catalog)
+    expect solver.settle(edit memo) and board.settle(catalog)
     if level.allows_guesses() {
-      solver.rule_out_wrong_guesses(solved)
+      solver.rule_out_wrong_guesses(edit memo, solved)
       guessing.rule_out_wrong_guesses(edit board, catalog)
     }
 
@@ -60,7 +60,7 @@ test "as a grid's hints are added, it gets as far as the plain version at each l
 
 fn follow_two_grids<S: Solver>(blank: S, size: GridSize) {
   catalog = plain_catalog.Catalog(size)
-  var rng = random.new(size)
+  var rng = random.new(size), memo = blank.new_memo(:hard)
   for _ in 0..5 {
     var hints = puzzle.all_hints(squares.random_grid(size, edit rng))
     hints.append(puzzle.all_hints(squares.random_grid(size, edit rng)))
@@ -70,7 +70,7 @@ fn follow_two_grids<S: Solver>(blank: S, size: GridSize) {
       solver.add(hint)
       board.add(catalog, hint)
       is_alive = board.settle(catalog)
-      expect solver.settle(none) == is_alive
+      expect solver.settle(edit memo) == is_alive
       if not is_alive { break }
       expect_same_marks(solver, board)
     }
@@ -94,5 +94,6 @@ test "two different clues at one end are a dead end" {
     nine.add(hint)
   }
 
-  expect not small.settle(none) and not nine.settle(none)
+  var small_memo = small.new_memo(:hard), nine_memo = nine.new_memo(:hard)
+  expect not small.settle(edit small_memo) and not nine.settle(edit nine_memo)
 }

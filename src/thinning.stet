@@ -1,16 +1,17 @@
 // Thins out a solved grid's hints, until none can be spared at some difficulty.
 import random { Rng }
 import ./difficulty { Difficulty }
+import ./memo { Memo }
 import ./nine_solver { NineSolver }
 import ./puzzle { Grid, Hint, max_size }
 import ./small_solver { SmallSolver }
 import ./solver { Solver }
 
 // A hint goes by its place in `hints`.
-type Thinning<S> {
+type Thinning<S: Solver> {
   hints: List<Hint>,
   solved: S,
-  max_orderings: Size?,
+  memo: Memo<S.Marks>,
   may_guess: Bool,
   needed: List<u8> = [],
 }
@@ -39,7 +40,7 @@ fn thin_with<S: Solver>(
   var work = Thinning {
     hints,
     solved,
-    max_orderings: wanted.max_orderings(size),
+    memo: blank.new_memo(wanted),
     may_guess: wanted.allows_guesses(),
   }
 
@@ -50,8 +51,8 @@ fn thin_with<S: Solver>(
 
   // The explanation always takes the easiest step, and so stays within any level that finishes.
   if wanted.easier() is some(level) {
-    var trial = with_hints(blank, needed)
-    if trial.settle(level.max_orderings(size)) and trial.is_full() { return none }
+    var trial = with_hints(blank, needed), memo = blank.new_memo(level)
+    if trial.settle(edit memo) and trial.is_full() { return none }
   }
 
   needed
@@ -70,10 +71,10 @@ simd fn with_hints<S: Solver>(take start: S, hints: [Hint]) -> S {
 // hint never makes a puzzle harder. But halving the list (Junker's QuickXplain) lets each trial
 // start from marks that are partly solved, and drops a run of spare hints in one trial.
 simd fn Thinning.keep_needed<S: Solver>(edit self, edit known: S, candidates: [u8]) {
-  if not known.settle(@max_orderings) { panic("the hints of a solved grid reached a dead end") }
+  if not known.settle(edit @memo) { panic("the hints of a solved grid reached a dead end") }
 
   // Guesses cost so much that it's quicker to leave them until a single hint is in question.
-  if @may_guess and candidates.size == 1 { known.rule_out_wrong_guesses(@solved) }
+  if @may_guess and candidates.size == 1 { known.rule_out_wrong_guesses(edit @memo, @solved) }
   if known.is_full() { return }
   if candidates.size == 1 {
     @needed.push(candidates[0])
