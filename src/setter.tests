@@ -30,7 +30,7 @@ test "a puzzle has one solution, the right grade and no spare hint" (
   size = if is_larger { 5 } else { 4 }
   var rng = random.new(seed)
   loop {
-    draft = attempt(size, wanted, edit rng) else continue
+    :drafted(draft) = attempt(size, wanted, none, edit rng) else continue
     check_against_model(explained(draft), wanted)
     return
   }
