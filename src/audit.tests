@@ -1,5 +1,6 @@
+import ./entry { Entry }
 import ./puzzle { Clue, Hint }
-import ./setter { Entry }
+import ./setter
 
 fn sample() -> Entry { setter.set_puzzle(5, :expert, 3) else panic("no puzzle") }
 

@@ -1,8 +1,8 @@
 // Lays out what the editor gets: the puzzle, its solution and the explanation.
 import ./difficulty { Difficulty }
 import ./drawing
+import ./entry { Entry }
 import ./narration
-import ./setter { Entry }
 
 const bytes_per_step = 160  // This is enough for most pages, so their text needn't be moved.
 

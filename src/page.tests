@@ -1,5 +1,6 @@
 import ./plain/page as plain_page
 import ./puzzle { GridSize }
+import ./setter
 
 type SmallSize = Int where 1 <= it <= 6
 

@@ -4,15 +4,22 @@ import parallel
 import random { Rng }
 import ./audit
 import ./difficulty { Difficulty }
-import ./explanation
-import ./puzzle { Grid, GridSize, Puzzle }
-import ./shortlist { Draft, Outcome, Shortlist }
+import ./entry { Entry, write_up }
+import ./puzzle { GridSize, Puzzle }
+import ./shortlist { Attempt, Draft, Outcome, Shortlist }
 import ./solutions
 import ./squares
-import ./steps { Step }
 import ./thinning { Rival }
 
-pub data Entry { puzzle: Puzzle, solution: Grid, explanation: List<Step> }
+// A job and its result have the number of the attempt that they're about.
+type Job = try_grid(Attempt) | finish_draft(Int, Draft)
+type Done = tried(Int, Outcome) | finished(Int, Entry)
+
+type Agenda {
+  list: Shortlist,
+  finishing: Int? = none,  // the latest draft to be given out
+  entry: Entry? = none,
+}
 
 // Returns none if it can't find a puzzle that hard, as happens below size 4. Each attempt has its
 // own stream of random numbers, so the result doesn't depend on the number of cores.
@@ -22,29 +29,42 @@ pub fn set_puzzle(size: GridSize, wanted: Difficulty, seed: Int) -> Entry? {
     every step in entry.explanation { audit.is_sound(entry.puzzle, step) }
   }
 
-  shortlist = parallel.work_through(
-    Shortlist(),
-    cores.count(),  // Any more would be started before there was a rival for them.
-    next: (edit list) => list.next_attempt(),
-    run: job => {
-      var rng = random.stream(seed, job.number)
-      (job.number, attempt(size, wanted, job.rival, edit rng))
-    },
-    finish: (edit list, take done) => list.finish(done.0, take done.1),
+  agenda = parallel.work_through(
+    Agenda { list: Shortlist() },
+    cores.count(),  // Any more attempts would be given out before there was a rival for them.
+    next: (edit agenda) => agenda.next_job(),
+    run: job => run(size, wanted, seed, job),
+    finish: (edit agenda, take done) => agenda.note(done),
   )
 
-  best = explained(try shortlist.best)
-  if not audit.passes(best.puzzle, best.solution, best.explanation) {
-    panic("the puzzle failed its audit")
-  }
-
-  best
+  take agenda.entry
 }
 
-fn explained(draft: Draft) -> Entry {
-  taken = explanation.explain(draft.puzzle, draft.solution)
-    else panic("the hints were chosen to finish it")
-  Entry { puzzle: draft.puzzle, solution: draft.solution, explanation: taken }
+// A core that has no attempt to make writes up the best draft so far. The attempts that are still
+// running seldom beat it, so it's usually ready when they end.
+fn Agenda.next_job(edit self) -> Job? {
+  if @list.next_attempt() is some(attempt) { return :try_grid(attempt) }
+  if @finishing == @list.best_number { return none }
+  draft = try @list.best
+  @finishing = @list.best_number
+  :finish_draft(@list.best_number, draft)
+}
+
+fn Agenda.note(edit self, take done: Done) {
+  match take done {
+    :tried(number, outcome) => @list.finish(number, outcome)
+    :finished(number, entry) => if number == @list.best_number { @entry = entry }
+  }
+}
+
+fn run(size: GridSize, wanted: Difficulty, seed: Int, take job: Job) -> Done {
+  match take job {
+    :try_grid(given) => {
+      var rng = random.stream(seed, given.number)
+      :tried(given.number, attempt(size, wanted, given.rival, edit rng))
+    }
+    :finish_draft(number, draft) => :finished(number, write_up(draft.puzzle, draft.solution))
+  }
 }
 
 fn attempt(size: GridSize, wanted: Difficulty, rival: Rival?, edit rng: Rng) -> Outcome {

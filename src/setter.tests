@@ -31,7 +31,7 @@ test "a puzzle has one solution, the right grade and no spare hint" (
   var rng = random.new(seed)
   loop {
     :drafted(draft) = attempt(size, wanted, none, edit rng) else continue
-    check_against_model(explained(draft), wanted)
+    check_against_model(write_up(draft.puzzle, draft.solution), wanted)
     return
   }
 }
@@ -52,4 +52,19 @@ test "a seed repeats its puzzle, and another seed gives another" {
   size = 5
   expect set_puzzle(size, :easy, 1) == set_puzzle(size, :easy, 1)
   expect set_puzzle(size, :easy, 1) != set_puzzle(size, :easy, 2)
+}
+
+test "jobs that run at once and finish in any order give the same entry" (
+  seed: Int,
+  wanted: Difficulty,
+  more_at_once: u8,
+) {
+  var agenda = Agenda { list: Shortlist() }, running = List<Job>(), rng = random.new(seed)
+  loop {
+    while running.size <= more_at_once % 20 and agenda.next_job() is some(job) { running.push(job) }
+    if running.is_empty() { break }
+    agenda.note(run(5, wanted, seed, running.swap_remove(rng.below(running.size))))
+  }
+
+  expect agenda.entry is not none and agenda.entry == set_puzzle(5, wanted, seed)
 }

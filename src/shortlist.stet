@@ -23,7 +23,7 @@ pub type Shortlist {
   too_easy: Int = 0,
   listed: Int = 0,  // the other attempts that have finished
   pub readonly best: Draft? = none,
-  best_number: Int = 0,
+  pub readonly best_number: Int = 0,
 }
 
 pub fn Shortlist.new() -> Shortlist { Shortlist {} }
