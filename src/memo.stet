@@ -12,23 +12,28 @@ pub type Memo<Marks> {
 
 const clue_bits = 8
 
+// Guesses read many more lines. A larger memo than these costs as much to clear as it saves.
 pub fn Memo.new<Marks: Plain>(
   max_orderings: Size?,
+  for_guesses: Bool,
   no_marks: Marks,
-  place_bits: Int,
 ) -> Memo<Marks> {
-  Memo { max_orderings, entries: List.filled(1 << place_bits, (no_marks, no_marks)), place_bits }
+  place_bits = if for_guesses { 10 } else { clue_bits }
+  entries = List.filled(1 << place_bits, (no_marks, no_marks))
+  Memo { max_orderings, entries, place_bits }
 }
 
-// The hash has to depend on the marks alone. Its high bits are the ones that count.
-pub inline fn Memo.narrowed<Marks: Plain + Equal>(
+// The hash has to depend on the marks alone. Its high bits are the ones that count. The caller
+// compares the marks, since `!=` would go through a vector a lane at a time.
+pub inline fn Memo.narrowed<Marks: Plain>(
   edit self,
   clues: Clues,
   marks: Marks,
   hash: u64,
+  differ: fn(Marks, Marks) -> Bool,
   narrow: fn() -> Marks,
 ) -> Marks {
   edit entry = @entries[Int(hash >> (64 - @place_bits)) ^ (16 * Int(clues[0]) + clues[1])]
-  if entry.0 != marks { entry = (marks, narrow()) }
+  if differ(entry.0, marks) { entry = (marks, narrow()) }
   entry.1
 }

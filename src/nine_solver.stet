@@ -18,11 +18,7 @@ pub fn NineSolver.new() -> NineSolver { NineSolver { sheet: Sheet(max_size) } }
 
 pub NineSolver is Solver {
   fn new_memo(self, level: Difficulty) -> Memo<LineBits> {
-    Memo(
-      level.max_orderings(max_size),
-      [u16(0); lanes],
-      if level.allows_guesses() { 11 } else { 9 },
-    )
+    Memo(level.max_orderings(max_size), level.allows_guesses(), [u16(0); lanes])
   }
 
   fn add(edit self, hint: Hint) {
@@ -119,7 +115,13 @@ inline fn NineSolver.narrowed(
     hash +%= word *% factor
   }
 
-  memo.narrowed(clues, marks, hash, () => narrow(Nine(clues, marks)))
+  memo.narrowed(
+    clues,
+    marks,
+    hash,
+    (a, b) => masks.bitmask_x16(k => a[k] != b[k]) != 0,
+    () => narrow(Nine(clues, marks)),
+  )
 }
 
 // Starts from these lines, and returns those that it changed.

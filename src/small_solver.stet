@@ -33,7 +33,7 @@ pub fn SmallSolver.new(size: ShortSize) -> SmallSolver {
 
 pub SmallSolver is Solver {
   fn new_memo(self, level: Difficulty) -> Memo<Marks> {
-    Memo(level.max_orderings(@size), u64(0), 10)
+    Memo(level.max_orderings(@size), level.allows_guesses(), u64(0))
   }
 
   fn add(edit self, hint: Hint) {
@@ -118,9 +118,15 @@ inline fn SmallSolver.settle_by(
       index = left.trailing_zeros()
       left &= left - 1
       (marks, clues) = (lines.load_le64(8 * index), @clues[direction][index])
-      after = memo.narrowed(clues, marks, marks *% 0x9e37_79b9_7f4a_7c15, () => {
-        narrow(Eight { marks, front_clue: clues[0], back_clue: clues[1] })
-      })
+      after = memo.narrowed(
+        clues,
+        marks,
+        marks *% 0x9e37_79b9_7f4a_7c15,
+        (a, b) => a != b,
+        () => {
+          narrow(Eight { marks, front_clue: clues[0], back_clue: clues[1] })
+        },
+      )
 
       if after == 0 { return false }
       lines.store_le64(8 * index, after)

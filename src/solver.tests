@@ -11,7 +11,7 @@ import ./squares
 
 test "a line with too many orderings is left alone" {
   (max_orderings, expected) = each((1, "[1, 2, 3]"), (2, "[3]"))
-  var solver = SmallSolver(4), memo = Memo(max_orderings, u64(0), 8)
+  var solver = SmallSolver(4), memo = Memo(max_orderings, false, u64(0))
   line = Line { direction: :row, index: 0 }
   solver.add(:clue(Clue { line, end: :start, count: 2 }))
   solver.add(:given(line.cell(3), 4))
