@@ -16,11 +16,14 @@ pub data Rival { score: Score, needs_grade: Bool }
 
 pub type Thinned = kept(List<Hint>) | too_easy | outdone
 
+const few_clues = 8
+
 // A hint goes by its place in `hints`.
 type Thinning<S: Solver> {
   wanted: Difficulty,
   rival: Rival?,
   hints: List<Hint>,
+  clue_count: Size,  // the clues come first, in both lists
   candidates: List<u8>,
   needed: List<u8> = [],
   needed_givens: Int = 0,
@@ -56,7 +59,7 @@ fn thin_with<S: Solver>(
   var solved = copy blank, start = copy blank
   for hint in hints[clue_count..] { solved.add(hint) }
   memo = blank.new_memo(wanted)
-  var work = Thinning { wanted, rival, hints, candidates, blank, solved, memo }
+  var work = Thinning { wanted, rival, hints, clue_count, candidates, blank, solved, memo }
   if not work.keep_needed(edit start, 0, order.size) { return :outdone }
   if work.is_too_easy_with([]) { return :too_easy }
   work.needed.sort()
@@ -70,7 +73,11 @@ fn thin_with<S: Solver>(
 // hint never makes a puzzle harder. But halving the range (Junker's QuickXplain) lets each trial
 // start from marks that are partly solved, and drops a run of spare hints in one trial.
 simd fn Thinning.keep_needed<S: Solver>(edit self, edit known: S, first: Size, end: Size) -> Bool {
-  if not known.settle(edit @memo) { panic("the hints of a solved grid reached a dead end") }
+  // Many clues are hardly ever spare together, and what follows without them is soon out of date.
+  is_worth_settling = end - first <= few_clues or first >= @clue_count
+  if is_worth_settling and not known.settle(edit @memo) {
+    panic("the hints of a solved grid reached a dead end")
+  }
 
   // Guesses cost so much that it's quicker to leave them until a single hint is in question.
   is_single = end == first + 1
