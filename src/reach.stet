@@ -2,52 +2,107 @@
 //
 // It fills the line a cell at a time. What can follow only depends on which heights are used so far
 // and on a tally of the towers that the clues see, so orderings that agree on those share the work.
-import ./heights { Heights, LineMarks }
-import ./puzzle { GridSize, Height, is_ordering, seen_from_start, visible }
+import ./heights { LineMarks }
+import ./puzzle { GridSize, Height, is_ordering, visible }
+import ./tallies { Ends, bit_of, is_seen, tally, used_by }
 
-// A clue's count, or 0 if there's none.
-pub type Count = Int where 0 <= it <= puzzle.max_size
-pub data Ends { size: GridSize, start: Count, finish: Count }
+// Has an entry for each set of used heights. Bit t of the entry says that the cells so far can have
+// those heights and the tally t. The last 256 entries are never read.
+type Reached = [u16; 768]
 
-// Has an entry for each set of used heights, in which bit h - 1 is height h. Bit t of the entry
-// says that the cells so far can have those heights and the tally t. The last 256 entries are never
-// read.
-type Tallies = [u16; 768]
+pub spec fn fits_line(ends: Ends, marks: LineMarks, towers: [Height]) -> Bool {
+  tallies.fits_ends(ends, towers) and every at in 0..ends.size { marks[at].has(towers[at]) }
+}
 
-pub spec fn matches(ends: Ends, towers: [Height]) -> Bool {
-  is_ordering(ends.size, towers)
-    and (ends.start == 0 or visible(towers, :start) == ends.start)
-    and (ends.finish == 0 or visible(towers, :finish) == ends.finish)
+spec fn has_tally(entry: u16, count: Int) -> Bool { 0 <= count < 16 and (entry >> count) & 1 == 1 }
+
+spec fn is_reached(ends: Ends, reached: Reached, towers: [Height], cells: Int) -> Bool {
+  has_tally(reached[used_by(towers, cells)], tally(ends, towers, cells))
 }
 
 pub simd fn has_no_ordering(ends: Ends, marks: LineMarks) -> Bool {
-  var reached: Tallies = [0; 768]
+  claim if result {
+    every towers: List<Height> { not fits_line(ends, marks, towers) }
+  }
+
+  var reached: Reached = [0; 768]
   reached[0] = 1
   for at in 0..ends.size {
-    var next: Tallies = [0; 768]
-    for height in 1..=ends.size {
-      if marks[at].has(height) { add_tower(ends, height, reached, edit next) }
+    invariant every towers: List<Height> {
+      if fits_line(ends, marks, towers) { is_reached(ends, reached, towers, at) }
+    }
+
+    var next: Reached = [0; 768]
+    for shorter in 0..ends.size {
+      invariant every towers: List<Height> {
+        if fits_line(ends, marks, towers) and towers[at] <= shorter {
+          is_reached(ends, next, towers, at + 1)
+        }
+      }
+
+      if marks[at].has(shorter + 1) { add_tower(ends, shorter + 1, reached, edit next) }
     }
 
     reached = next
   }
 
-  (reached[(1 << ends.size) - 1] >> last_tally(ends)) & 1 == 0
+  prove every towers: List<Height> {
+    if tallies.fits_ends(ends, towers) {
+      used_by(towers, ends.size) == tallies.all_of(ends.size)
+        and tally(ends, towers, ends.size) == ends.last_tally()
+    }
+  } by {
+    if tallies.fits_ends(ends, towers) { tallies.at_the_finish(ends, towers) }
+  }
+
+  last = ends.last_tally()
+  last >= 16 or (reached[tallies.all_of(ends.size)] >> last) & 1 == 0
 }
 
-inline fn add_tower(ends: Ends, height: Height, reached: Tallies, edit next: Tallies) {
-  bit = 1 << (height - 1)
-  all = 1 << ends.size
-  below = u16(if ends.start > 0 { bit } else { 0 })
-  above = u16(if ends.finish > 0 { all - 2 * bit } else { all })
-  kept = if height == ends.size and ends.start > 0 { u16(1) << ends.start } else { 0xffff }
-  for used in 0..(all - bit).round_up(32) {
-    tallies = reached[used]
-    shows = (u16.wrap(used) < below) | (u16.wrap(used) >= above)
-    next[used + bit] |= (if shows { tallies <<% 1 } else { tallies }) & kept
+// Follows each way to fill the cells so far with a tower of this height. If a set has the height
+// already, the sum is a set that's too small for its cells, and never grows to be all the heights.
+inline fn add_tower(ends: Ends, height: Height, reached: Reached, edit next: Reached) {
+  proved require height <= ends.size
+  claim every towers: List<Height> {
+    every at in 0..ends.size {
+      if tallies.fits_ends(ends, towers)
+          and (is_reached(ends, old next, towers, at + 1)
+            or (towers[at] == height and is_reached(ends, reached, towers, at))) {
+        is_reached(ends, next, towers, at + 1)
+      }
+    }
+  }
+
+  bit = Int(bit_of(height))
+  end = (Int(tallies.all_of(ends.size)) + 1 - bit).round_up(32)
+  for used in 0..end {
+    invariant every set in 0..768 {
+      next[set]
+        == if bit <= set < used + bit {
+          (old next)[set] | moved(ends, height, u16(set - bit), reached[set - bit])
+        } else {
+          (old next)[set]
+        }
+    }
+
+    next[used + bit] |= moved(ends, height, u16(used), reached[used])
+  }
+
+  prove every towers: List<Height> {
+    every at in 0..ends.size {
+      if tallies.fits_ends(ends, towers)
+          and (is_reached(ends, old next, towers, at + 1)
+            or (towers[at] == height and is_reached(ends, reached, towers, at))) {
+        is_reached(ends, next, towers, at + 1)
+      }
+    }
+  } by {
+    if tallies.fits_ends(ends, towers) { tallies.at_a_cell(ends, towers, at) }
   }
 }
 
-fn last_tally(ends: Ends) -> Int {
-  min(ends.start + ends.finish - Int(ends.start > 0 and ends.finish > 0), 15)
+// By the tallest tower, the tally is all that the clue at the start will see.
+inline fn moved(ends: Ends, height: Height, used: u16, entry: u16) -> u16 {
+  kept = if height == ends.size and ends.start > 0 { u16(1) << ends.start } else { 0xffff }
+  (if is_seen(ends, used, height) { entry <<% 1 } else { entry }) & kept
 }

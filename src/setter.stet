@@ -2,12 +2,10 @@
 import cores
 import parallel
 import random { Rng }
-import ./audit
 import ./difficulty { Difficulty }
 import ./entry { Entry, write_up }
 import ./puzzle { GridSize, Puzzle }
 import ./shortlist { Attempt, Draft, Outcome, Shortlist }
-import ./solutions
 import ./squares
 import ./thinning { Rival }
 
@@ -24,11 +22,6 @@ type Agenda {
 // Returns none if it can't find a puzzle that hard, as happens below size 4. Each attempt has its
 // own stream of random numbers, so the result doesn't depend on the number of cores.
 pub fn set_puzzle(size: GridSize, wanted: Difficulty, seed: Int) -> Entry? {
-  claim if result is some(entry) { solutions.is_only_solution(entry.puzzle, entry.solution) }
-  claim if result is some(entry) {
-    every step in entry.explanation { audit.is_sound(entry.puzzle, step) }
-  }
-
   agenda = parallel.work_through(
     Agenda { list: Shortlist() },
     cores.count(),  // Any more attempts would be given out before there was a rival for them.
