@@ -25,12 +25,6 @@ pub fn keeps_orderings(size: GridSize, clues: [Clue], before: LineMarks, after: 
 
   ends = ends_of(size, clues)
   for at in 0..size {
-    invariant every towers: List<Height> {
-      if remains(size, clues, before, towers) {
-        every done in 0..at { after[done].has(towers[done]) }
-      }
-    }
-
     if not has_none_of(ends, before, at, before[at].without(after[at])) { return false }
   }
 

@@ -65,7 +65,6 @@ pub proof fn at_a_cell(ends: Ends, towers: [Height], at: Int) {
   claim if towers[at] == ends.size and ends.start > 0 { tally(ends, towers, at + 1) == ends.start }
 
   used_heights(ends.size, towers, at)
-  used_heights(ends.size, towers, at + 1)
   one_more(ends.size, used_by(towers, at), towers[at])
   if towers[at] == ends.size {
     tally_so_far(ends, towers, at)
