@@ -114,7 +114,7 @@ inline fn Board.shortest_unstudied(self) -> Size? {
   if @unstudied == 0 { return none }
   var best = u32.max_value()
   for slot, count in @counts {
-    best = min(best, if (@unstudied >> slot) & 1 == 1 { (count <<% 5) | u32(slot) } else { best })
+    best = min(best, if (@unstudied >> slot) & 1 == 1 { (count << 5) | u32(slot) } else { best })
   }
 
   Int(best % 32)

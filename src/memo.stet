@@ -1,5 +1,5 @@
 // Remembers what a line's orderings last said about some marks. While a puzzle is thinned out, one
-// trial differs little from the next, and about half of the lines that it reads have been read.
+// trial differs little from the next, and a third to a half of the lines that it reads are repeats.
 import ./readings { Clues }
 
 // An entry has a line's marks before and after. It needn't hold the clues, since the same marks

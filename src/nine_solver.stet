@@ -3,8 +3,8 @@ import masks
 import ./difficulty { Difficulty }
 import ./heights { Heights, LineBits, lanes }
 import ./memo { Memo }
-import ./puzzle { Cell, Clue, Hint, max_size }
-import ./readings { Clues, Nine }
+import ./puzzle { Cell, Hint, max_size }
+import ./readings { Nine }
 import ./sheet { Sheet, rows }
 import ./singles
 import ./solver { Solver }

@@ -3,7 +3,7 @@
 // Nothing here branches on the set, and each `for k` is one vector instruction. So the functions
 // are inlined into a `simd fn`, where the whole bitset stays in registers.
 import arrays
-import ./catalog { Bitset, Count, Rank, Row, block_count, swaps }
+import ./catalog { Bitset, Rank, Row, block_count, swaps }
 
 pub type Orderings { rows: Bitset }
 
@@ -57,11 +57,13 @@ pub inline fn Orderings.supported(self) -> Marks {
     }
   }
 
-  // The blocks leave a word's top byte free, and the sum carries into it if any of them is set.
+  // The blocks leave a word's top byte free, so the heights are gathered there.
   var found: Row = [0; 8], marks = [u8(0); 8]
   for height in 0..8 {
     flag = u64(1) << (block_count + height)
-    for k in 0..8 { found[k] |= (with_height[height][k] +% (flag - 1)) & flag }
+    for k in 0..8 {
+      found[k] |= if with_height[height][k] != 0 { flag } else { 0 }
+    }
   }
 
   for k in 0..8 {
@@ -88,16 +90,16 @@ pub inline fn Orderings.count(self) -> Int {
       for turn in 0..2 {
         for k in 0..8 {
           partner = k ^ (if k < 4 { 4 } else { 6 }) ^ turn
-          pairs[k] +%= u64((digits[i][k] & digits[j][partner]).count_ones())
+          pairs[k] += u64((digits[i][k] & digits[j][partner]).count_ones())
         }
       }
 
-      for k in 0..8 { totals[k] +%= pairs[k] <<% (i + j) }
+      for k in 0..8 { totals[k] += pairs[k] << (i + j) }
     }
   }
 
   var total: u64 = 0
-  for k in 0..8 { total +%= totals[k] }
+  for k in 0..8 { total += totals[k] }
   Int(total)
 }
 

@@ -89,7 +89,7 @@ pub simd fn list(size: GridSize, clues: Clues, marks: LineBits) -> List<Int> {
 }
 
 pub inline fn padded(size: ShortSize, marks: LineBits) -> Marks {
-  (pack(marks, 0, 1) <<% (line_size - size)) | eights.padding[size]
+  (pack(marks, 0, 1) << (line_size - size)) | eights.padding[size]
 }
 
 pub inline fn unpadded(size: ShortSize, marks: Marks) -> LineBits {

@@ -1,8 +1,8 @@
 // The solver for sizes up to 8, whose marks take a byte for each cell and so fit in one vector.
 import masks
 import ./catalog { Count, line_size }
-import ./eights { Eight, ShortSize }
 import ./difficulty { Difficulty }
+import ./eights { Eight, ShortSize }
 import ./heights { Heights }
 import ./memo { Memo }
 import ./orderings { Marks }

@@ -34,13 +34,13 @@ simd fn count_endings(size: GridSize, marks: LineMarks) -> Endings {
   endings[margin] = 1
   for cells in 1..size {
     // Taking a bit from a set that lacks it gives an earlier set that's no smaller, whose count is
-    // still 0. The sums for sets of other sizes may wrap, and are dropped.
+    // still 0. The sums for sets of other sizes are dropped.
     for block in reverse 0..(1 << size).ceil_div(32) {
       first = margin + 32 * block
       var sums = [u16(0); 32]
       marks[size - cells].for_each(height => {
         smaller = endings[first - (1 << (height - 1))..][..32]
-        for k in 0..32 { sums[k] +%= smaller[k] }
+        for k in 0..32 { sums[k] += smaller[k] }
       })
 
       for k in 0..32 {
