@@ -7,8 +7,8 @@
 // conditions on the two halves, so a bitset is stored as its two factors: an ordering is in it if
 // its near arrangement's bit and its far arrangement's bit are both set. That takes 384 bytes, and
 // an intersection is still an `&`.
-import arrays
 import ./puzzle { End, Height }
+import ./tables { tabulate }
 
 pub const line_size = 8
 pub const block_count = 56
@@ -51,18 +51,18 @@ const blocks = all_blocks()
 
 // For a half and a cell's marks, word l has the blocks in which level l is marked. Bit h - 1 of the
 // marks stands for height h.
-pub const by_marks: [[[u64; 4]; 256]; 2] = arrays.filled_by(
-  half => arrays.filled_by(
-    marks => arrays.filled_by(
+pub const by_marks: [[[u64; 4]; 256]; 2] = tabulate(
+  half => tabulate(
+    marks => tabulate(
       level => blocks_where(block => (marks >> (block.halves[half][level] - 1)) & 1 == 1)
     )
   )
 )
 
 // Row [l][n] has the blocks in which a half's level l is the height l + n + 1.
-pub const by_level: [[Row; 5]; 4] = arrays.filled_by(
-  level => arrays.filled_by(
-    step => arrays.filled_by(
+pub const by_level: [[Row; 5]; 4] = tabulate(
+  level => tabulate(
+    step => tabulate(
       word => blocks_where(block => block.halves[word / 4][level] == level + step + 1)
     )
   )
@@ -80,7 +80,7 @@ pub inline fn clue_number(in_front: InFront, count: Count) -> u64 {
 pub inline fn ordering(rank: Rank) -> [Height; line_size] {
   block = blocks[rank.block]
   (near, far) = (arranged(block.halves[0], rank.near), arranged(block.halves[1], rank.far))
-  arrays.filled_by(at => if at < 4 { near[at] } else { far[line_size - 1 - at] })
+  tabulate(at => if at < 4 { near[at] } else { far[line_size - 1 - at] })
 }
 
 fn clue_bitsets(end: Half) -> ClueBitsets {
@@ -130,7 +130,7 @@ fn count_seen(towers: [Height], end: End, lowest: Int) -> Int {
 }
 
 inline fn arranged(levels: [Height; 4], arrangement: Arrangement) -> [Height; 4] {
-  arrays.filled_by(cell => levels[(arrangement % 4) ^ Int(swaps[arrangement / 4][cell])])
+  tabulate(cell => levels[(arrangement % 4) ^ Int(swaps[arrangement / 4][cell])])
 }
 
 fn all_blocks() -> [Block; block_count] {
@@ -140,11 +140,11 @@ fn all_blocks() -> [Block; block_count] {
     if choice.count_ones() != 4 { continue }
     near = all.filter(height => (choice >> (height - 1)) & 1 == 1)
     far = all.filter(height => not near.has(height))
-    halves: [[Height; 4]; 2] = [arrays.filled_by(l => near[l]), arrays.filled_by(l => far[l])]
+    halves: [[Height; 4]; 2] = [tabulate(l => near[l]), tabulate(l => far[l])]
     for seen_across in 1..=line_size - far[3] { found.push(Block { halves, seen_across }) }
   }
 
-  arrays.filled_by(number => found[number])
+  tabulate(number => found[number])
 }
 
 fn blocks_where(test: fn(Block) -> Bool) -> u64 {

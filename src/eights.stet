@@ -2,10 +2,10 @@
 //
 // A shorter line stands in for one of eight by being followed by towers that are shorter than its
 // own, in falling order.
-import arrays
 import ./catalog { Count, InFront, line_size }
 import ./orderings { Marks, Orderings }
 import ./puzzle { Height }
+import ./tables { tabulate }
 
 pub type ShortSize = Int where 1 <= it <= line_size
 
@@ -13,7 +13,7 @@ pub type ShortSize = Int where 1 <= it <= line_size
 pub data Eight { marks: Marks, in_front: InFront = 0, front_clue: Count, back_clue: Count }
 
 // The marks of the towers that follow a line of each size.
-pub const padding: [Marks; line_size + 1] = arrays.filled_by(size => {
+pub const padding: [Marks; line_size + 1] = tabulate(size => {
   var marks: Marks = 0
   for at in size..line_size { marks |= u64(1) << (8 * at + line_size - 1 - at) }
   marks

@@ -1,6 +1,6 @@
 // Sets of heights, which serve as a cell's pencil marks.
-import arrays
 import ./puzzle { GridSize, Height, max_size }
+import ./tables { tabulate }
 
 // Bit h stands for height h.
 pub data Heights { bits: u16 = 0 }
@@ -15,12 +15,10 @@ pub const lanes = 16
 pub type LineBits = [u16; lanes]
 
 pub inline fn to_bits(marks: LineMarks) -> LineBits {
-  arrays.filled_by(at => if at < max_size { marks[at].bits } else { 0 })
+  tabulate(at => if at < max_size { marks[at].bits } else { 0 })
 }
 
-pub inline fn to_marks(bits: LineBits) -> LineMarks {
-  arrays.filled_by(at => Heights { bits: bits[at] })
-}
+pub inline fn to_marks(bits: LineBits) -> LineMarks { tabulate(at => Heights { bits: bits[at] }) }
 
 pub fn Heights.only(height: Height) -> Heights {
   claim every other: Height { result.has(other) == (other == height) }

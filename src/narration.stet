@@ -1,5 +1,4 @@
 // Puts an explanation into numbered sentences.
-import arrays
 import ./difficulty { Difficulty }
 import ./heights { Heights, LineMarks }
 import ./orderings { for_each_bit }
@@ -7,6 +6,7 @@ import ./puzzle { Cell, Clue, Direction, End, GridSize, Line, Position, Puzzle, 
 import ./readings { Clues }
 import ./sheet
 import ./steps { DeadEnd, Deduction, Guess, Step }
+import ./tables { tabulate }
 
 const page_width = 80
 
@@ -77,7 +77,7 @@ fn Narrator.begin_bullet(edit self, margin: Size) {
 }
 
 fn Narrator.tell_deduction(edit self, deduction: Deduction) {
-  removed: LineMarks = arrays.filled_by(at => deduction.before[at].without(deduction.after[at]))
+  removed: LineMarks = tabulate(at => deduction.before[at].without(deduction.after[at]))
   @add_line(deduction.line)
   match deduction.reason {
     :clue(clue) => {

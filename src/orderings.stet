@@ -2,8 +2,8 @@
 //
 // Nothing here branches on the set, and each `for k` is one vector instruction. So the functions
 // are inlined into a `simd fn`, where the whole bitset stays in registers.
-import arrays
 import ./catalog { Bitset, Rank, Row, block_count, swaps }
+import ./tables { tabulate }
 
 pub type Orderings { rows: Bitset }
 
@@ -11,9 +11,8 @@ pub type Orderings { rows: Bitset }
 pub type Marks = u64
 
 // Says which cell each row of arrangements gives a level, as `swaps` gives each cell its level.
-const unswaps: [[u8; 4]; 6] = arrays.map(
-  swaps,
-  row => arrays.filled_by(level => u8(row.find(u8(level)) else panic("a row has each level"))),
+const unswaps: [[u8; 4]; 6] = tabulate(
+  row => tabulate(level => u8(swaps[row].find(u8(level)) else panic("a row has each level")))
 )
 
 // Intersects the bitsets of a line's two clues and its eight cells.

@@ -2,12 +2,12 @@
 //
 // A line of nine is read once for each height that the cell at one of its ends may have, as eight
 // cells behind a tower of that height. So every ordering is in exactly one reading.
-import arrays
 import ./catalog { Count, InFront, line_size }
 import ./eights { Eight, ShortSize, turned }
 import ./heights { LineBits, lanes }
 import ./orderings { Marks, for_each_bit }
 import ./puzzle { End, GridSize, max_size }
+import ./tables { tabulate }
 
 // The counts at a line's start and its finish.
 pub type Clues = [Count; 2]
@@ -24,10 +24,10 @@ pub type Nine {
 
 // The marks in `lower` that are shorter than each tower in front.
 const shorter_than: [Marks; max_size + 1] =
-  arrays.filled_by(height => 0x0101_0101_0101_0101 * (((u64(1) << height) - 1) >> 1))
+  tabulate(height => 0x0101_0101_0101_0101 * (((u64(1) << height) - 1) >> 1))
 
-const allowed_by_clue: [[[LineBits; max_size]; 2]; max_size] = arrays.filled_by(
-  size_index => arrays.filled_by(end => arrays.filled_by(count_index => {
+const allowed_by_clue: [[[LineBits; max_size]; 2]; max_size] = tabulate(
+  size_index => tabulate(end => tabulate(count_index => {
     var clues: Clues = [0, 0]
     clues[end] = u8(count_index + 1)
     supported(size_index + 1, clues, heights.to_bits(heights.blank_line(size_index + 1)))

@@ -1,15 +1,15 @@
 // Makes random solved grids.
-import arrays
 import random { Rng }
 import ./heights { Heights, LineMarks }
 import ./puzzle { Grid, GridSize, Height, max_size }
+import ./tables { tabulate }
 
 // Has an entry for each set of heights, in which bit h - 1 stands for height h. They come after a
 // margin of zeros, so that taking any height's bit from any set stays in range.
 type Endings = [u16; margin + (1 << max_size)]
 const margin = 1 << (max_size - 1)
 
-const set_sizes: [u16; 1 << max_size] = arrays.filled_by(set => u16(set.count_ones()))
+const set_sizes: [u16; 1 << max_size] = tabulate(set => u16(set.count_ones()))
 
 // Draws each row from the orderings that repeat no height of the rows above. There's always one,
 // since Hall's theorem lets any Latin rectangle be extended.
