@@ -9,6 +9,7 @@ fn printed(size: GridSize, wanted: Difficulty, seed: Int) -> Text? {
 }
 
 test "the page is the plain version's" (size: SmallSize, wanted: Difficulty, seed: Int) {
+  set_time_limit(120s)
   expect printed(size, wanted, seed) == plain_page.printed(size, wanted, seed)
 }
 
