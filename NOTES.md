@@ -1,8 +1,14 @@
 # Notes
 
 ## Open questions
-- **Which sizes?** The spec gives none. Sizes are 1 to 9, so that a height is one digit. The bitsets
-  grow with the factorial of the size: 4 MB at 9, 54 MB at 10 and 700 MB at 11.
+- **Does a bitset need a bit of memory for each ordering?** The spec holds a line's orderings as a
+  bitset over ranked permutations. We take it that the bitset may be stored in a shorter form, since
+  the intersections have to be quick. There's one ranking, for a line of eight, and a set is stored
+  as the near and far halves of its orderings. A shorter line is padded to eight, and a line of nine
+  is split by the height in an end cell. Only the marks are kept between readings of a line, and its
+  set is intersected again from the precomputed bitsets. src/plain/ has the flat form.
+- **Which sizes?** The spec gives none. Sizes are 1 to 9, so that a height is one digit. A larger
+  size would also need another way to read a line.
 - **May a puzzle show towers inside the grid?** The spec only speaks of edge clues, but they seldom
   pin down a large square. So a puzzle may have given towers, and edge clues are preferred to them.
 

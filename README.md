@@ -41,11 +41,18 @@ levels differ in how many of one line's remaining orderings the reader has to wo
 A puzzle can't be solved at a lower level than its own, or at its own without any one of its hints.
 
 ## How it works
-src/catalog.stet ranks a line's orderings, and builds a bitset for each clue and cell value.
-src/orderings.stet intersects them, keeping only the words that aren't zero, and src/board.stet
-passes the results between crossing lines. src/setter.stet thins out a solved grid's hints, and
-src/audit.stet checks the result without the bitsets. On four cores, a 9 by 9 puzzle takes about
-0.2 s, or 0.4 s for an expert one, and about 20 MB.
+src/catalog.stet ranks the orderings of a line of eight at compile time, and builds a bitset for
+each clue and cell value. It stores a bitset as the two halves of its orderings, which takes six
+vectors, and src/orderings.stet intersects them in registers. src/eights.stet reads a line from both
+ends, and src/readings.stet reads a line of any other size as lines of eight.
+
+src/setter.stet draws solved grids on every core, and src/thinning.stet drops each hint that the
+difficulty can spare. It asks src/small_solver.stet, or src/nine_solver.stet at size 9, which pass
+the results between crossing lines until nothing changes. src/board.stet then solves the best puzzle
+in a reader's order, for the explanation, and src/audit.stet checks that without the bitsets.
+
+On four cores with AVX-512, a 9 by 9 puzzle takes about 3 ms, or 7 ms for an expert one, and under
+3 MB. With only AVX2 it takes about a fifth longer.
 
 ## How sure it is
 **Checked on every run.** The audit replays the explanation, and the program stops without printing
@@ -56,8 +63,12 @@ if a step is wrong or the steps don't finish the grid. It's proved that when the
 - No deduction removes a height that's in an ordering which fits the line's clues and the marks that
   the deduction starts from.
 
-**Only tested,** mostly against a slow model that calls none of the program's code:
-- The bitsets and the solver, and that their puzzles pass the audit.
+**Only tested,** mostly against a slow model that calls none of the program's code, or against the
+plain version of the program in src/plain/:
+- The bitsets and the solvers, and that their puzzles pass the audit.
 - The difficulty, and that no hint is spare (up to size 6).
+- That the choice of a puzzle doesn't depend on the order in which the cores finish.
 - The printed text. A test reads the page as a reader would, checks each sentence, and has to end on
   the printed solution, with no guess unless the heading says so.
+- That a seed gives the same page as in the plain version. test/stock.sh has the checksums of 224 of
+  those pages, of sizes 6 to 9.
