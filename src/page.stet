@@ -1,16 +1,26 @@
 // Lays out what the editor gets: the puzzle, its solution and the explanation.
-import ./difficulty { Difficulty }
 import ./drawing
 import ./entry { Entry }
 import ./narration
 
 const bytes_per_step = 160  // This is enough for most pages, so their text needn't be moved.
 
-pub fn render(entry: Entry, grade: Difficulty, seed: Int) -> Text {
-  size = entry.puzzle.size
+pub fn render(entry: Entry, seed: Int) -> Text {
+  // What the heading says about guesses is true of the steps.
+  spec has_guess = any step in entry.explanation { step is :guess(_) }
+  spec needs = if has_guess { "needs guesses" } else { "needs no guesses" }
+  spec side = entry.puzzle.size
+  claim result.starts_with("Skyline {side} by {side}, {entry.grade.name}, {needs} (seed {seed})\n")
+
+  (size, grade) = (entry.puzzle.size, entry.grade)
   guesses = if grade.allows_guesses() { "needs guesses" } else { "needs no guesses" }
-  var page = [
-    "Skyline {size} by {size}, {grade}, {guesses} (seed {seed})\n",
+  "Skyline {size} by {size}, {grade.name}, {guesses} (seed {seed})\n" + below_heading(entry)
+}
+
+fn below_heading(entry: Entry) -> Text {
+  size = entry.puzzle.size
+  var text = [
+    "",
     "Put a tower of each height from 1 to {size} in every row and column. A clue on the\n"
       + "edge says how many towers are visible from there. Taller ones hide shorter ones.\n",
     drawing.unsolved(entry.puzzle),
@@ -21,6 +31,6 @@ pub fn render(entry: Entry, grade: Difficulty, seed: Int) -> Text {
       + "cell in row 2 and column 3. Orderings read from the left, or from the top.\n",
     "",
   ].join("\n")
-  page.reserve(bytes_per_step * entry.explanation.size)
-  narration.narrate(page, entry.puzzle, entry.explanation)
+  text.reserve(bytes_per_step * entry.explanation.size)
+  narration.narrate(text, entry.puzzle, entry.explanation)
 }

@@ -1,3 +1,4 @@
+import ./difficulty { Difficulty }
 import ./plain/page as plain_page
 import ./puzzle { GridSize }
 import ./setter
@@ -5,7 +6,7 @@ import ./setter
 type SmallSize = Int where 1 <= it <= 6
 
 fn printed(size: GridSize, wanted: Difficulty, seed: Int) -> Text? {
-  render(try setter.set_puzzle(size, wanted, seed), wanted, seed)
+  render(try setter.set_puzzle(size, wanted, seed), seed)
 }
 
 test "the page is the plain version's" (size: SmallSize, wanted: Difficulty, seed: Int) {

@@ -22,6 +22,8 @@ type Agenda {
 // Returns none if it can't find a puzzle that hard, as happens below size 4. Each attempt has its
 // own stream of random numbers, so the result doesn't depend on the number of cores.
 pub fn set_puzzle(size: GridSize, wanted: Difficulty, seed: Int) -> Entry? {
+  claim if result is some(entry) { entry.puzzle.size == size and entry.grade == wanted }
+
   agenda = parallel.work_through(
     Agenda { list: Shortlist() },
     cores.count(),  // Any more attempts would be given out before there was a rival for them.
@@ -30,7 +32,12 @@ pub fn set_puzzle(size: GridSize, wanted: Difficulty, seed: Int) -> Entry? {
     finish: (edit agenda, take done) => agenda.note(done),
   )
 
-  take agenda.entry
+  chosen = try take agenda.entry
+  if chosen.puzzle.size != size or chosen.grade != wanted {
+    panic("the puzzle isn't of the size and difficulty that it was set for")
+  }
+
+  chosen
 }
 
 // A core that has no attempt to make writes up the best draft so far. The attempts that are still

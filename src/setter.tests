@@ -13,6 +13,7 @@ fn is_within(sample: Puzzle, level: Difficulty) -> Bool {
 
 fn check_against_model(entry: Entry, wanted: Difficulty) {
   sample = entry.puzzle
+  expect entry.grade == wanted
   expect model.solutions(sample, model.starting_marks(sample))
     == [entry.solution.flat_map(row => row.map(height => List.filled(1, Int(height))))]
   expect Difficulty.all.first_where(level => is_within(sample, level)) == wanted

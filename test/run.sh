@@ -37,3 +37,7 @@ cmp first out
 
 expect_exit 1 --size 3 --difficulty expert
 expect_exit 2 --size 10
+
+code=0
+"$PROGRAM" --seed 1 > /dev/full 2> err || code=$?
+[ "$code" = 3 ] || fail "a full disk: expected exit code 3, but got $code: $(cat err)"

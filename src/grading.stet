@@ -1,0 +1,43 @@
+// Grades an explanation by its hardest step.
+import ./difficulty { Difficulty }
+import ./puzzle { GridSize }
+import ./steps { Step }
+
+// The table of levels in README.md. It's written out again, so that a slip in the limits that the
+// solvers use can't change it too.
+pub spec fn allows(level: Difficulty, size: GridSize, step: Step) -> Bool {
+  :deduce(deduction) = step else return level is :expert
+  :orderings(count) = deduction.reason else return true
+  match level {
+    :easy => count <= 1 or count <= size - 2
+    :medium => count <= 1 or (size >= 4 and count <= (size - 2) * (size - 2))
+    :hard | :expert => true
+  }
+}
+
+// The grade allows every step, and no lower level does.
+pub spec fn is_grade(grade: Difficulty, size: GridSize, explanation: [Step]) -> Bool {
+  (every step in explanation { allows(grade, size, step) })
+    and (every lower: Difficulty {
+      if Int(lower) < Int(grade) {
+        any step in explanation { not allows(lower, size, step) }
+      }
+    })
+}
+
+pub fn grade(size: GridSize, explanation: [Step]) -> Difficulty {
+  claim is_grade(result, size, explanation)
+
+  if explanation.all(step => is_within(:easy, size, step)) { return :easy }
+  if explanation.all(step => is_within(:medium, size, step)) { return :medium }
+  if explanation.all(step => is_within(:hard, size, step)) { :hard } else { :expert }
+}
+
+fn is_within(level: Difficulty, size: GridSize, step: Step) -> Bool {
+  claim result == allows(level, size, step)
+
+  :deduce(deduction) = step else return level.allows_guesses()
+  :orderings(count) = deduction.reason else return true
+  limit = level.max_orderings(size) else return true
+  count <= limit
+}

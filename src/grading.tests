@@ -1,0 +1,34 @@
+import ./heights { no_marks }
+import ./puzzle { Line }
+import ./steps { DeadEnd, Deduction, Guess, Reason }
+
+const line = Line { direction: :row, index: 0 }
+
+fn step_by(reason: Reason) -> Step {
+  :deduce(Deduction { line, reason, before: no_marks, after: no_marks })
+}
+
+fn grade_with(size: GridSize, count: Size) -> Difficulty {
+  grade(size, [step_by(:placed), step_by(:orderings(count)), step_by(:orderings(1))])
+}
+
+test grade_with {
+  3, 1  => :easy
+  3, 2  => :hard
+  6, 4  => :easy
+  6, 5  => :medium
+  6, 16 => :medium
+  6, 17 => :hard
+  9, 7  => :easy
+  9, 8  => :medium
+  9, 49 => :medium
+  9, 50 => :hard
+}
+
+expect grade(1, []) == :easy
+
+test "one guess makes an explanation expert" {
+  dead_end = DeadEnd { line, marks: no_marks }
+  guess = Guess { cell: line.cell(0), height: 1, deductions: [], dead_end }
+  expect grade(5, [step_by(:placed), :guess(guess)]) == :expert
+}
