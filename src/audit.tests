@@ -61,3 +61,42 @@ test "a grid that repeats a height, or has the wrong shape, isn't a solution" {
   expect not solutions.solves(blank, [[1, 3], [3, 1]])
   expect not solutions.solves(blank, [[1, 2], [2]])
 }
+
+// Audits the sample with other deductions in place of its first.
+fn passes_with_first(change: fn(Deduction) -> List<Deduction>) -> Bool {
+  entry = sample()
+  :deduce(first) = entry.explanation[0] else panic("it starts with a clue")
+  start: List<Step> = change(first).map(deduction => :deduce(deduction))
+  passes(entry.puzzle, entry.solution, start + entry.explanation[1..])
+}
+
+test "a step that's repeated, or that crosses nothing out, is refused" {
+  expect passes_with_first(first => [first])
+  expect not passes_with_first(first => [first, first])
+  expect not passes_with_first(first => [Deduction { ..first, after: first.before }, first])
+}
+
+test "a step that puts marks back is refused" {
+  expect not passes_with_first(first => {
+    [first, Deduction { ..first, before: first.after, after: first.before }, first]
+  })
+}
+
+test "a step that crosses out a mark past the end of its line is refused" {
+  expect not passes_with_first(first => {
+    var changed = copy first
+    changed.before[each(5..9)] = Heights.only(1)
+    [changed]
+  })
+}
+
+test "a guess is refused unless its cell has just two heights left" {
+  line = Line { direction: :row, index: 0 }
+  (size, is_allowed) = each((2, true), (3, false))
+  shown = Puzzle { size, hints: [:given(line.cell(0), 1)] }
+  var marks = starting_marks(shown), supposed = copy marks[0]
+  supposed[1] = Heights.only(1)
+  dead_end = steps.DeadEnd { line, marks: supposed }
+  guess = Guess { cell: line.cell(1), height: 1, deductions: [], dead_end }
+  expect replay_guess(shown, proof_only([]), edit marks, guess) == is_allowed
+}

@@ -3,6 +3,7 @@ import ./audit
 import ./difficulty { Difficulty }
 import ./explanation
 import ./grading
+import ./pencil
 import ./puzzle { Grid, Puzzle }
 import ./solutions
 import ./steps { Step }
@@ -15,6 +16,8 @@ pub type Entry {
 }
   claim solutions.is_only_solution(@puzzle, @solution)
   claim every step in @explanation { audit.is_sound(@puzzle, step) }
+  claim pencil.is_unbroken(@puzzle, @explanation)
+  claim pencil.finishes(@puzzle, @explanation, @solution)
   claim grading.is_grade(@grade, @puzzle.size, @explanation)
 
 // Explains a puzzle whose hints were chosen to finish it, and audits the result.

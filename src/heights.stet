@@ -66,6 +66,7 @@ pub fn Heights.list(self) -> List<Height> {
 // Returns the marks of a line that nothing is known about.
 pub fn blank_line(size: GridSize) -> LineMarks {
   claim every at in 0..size { result[at] == Heights.up_to(size) }
+  claim every at in size..max_size { result[at].is_empty() }
 
   var marks = no_marks
   for at in 0..size { marks[at] = Heights.up_to(size) }

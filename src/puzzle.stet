@@ -39,6 +39,13 @@ pub fn Line.cell(self, at: Position) -> Cell {
   }
 }
 
+// How far along the line a cell is, or would be if it were in it.
+pub spec fn Line.position_of(self, cell: Cell) -> Position {
+  if @direction is :row { cell.column } else { cell.row }
+}
+
+pub spec fn Line.has(self, cell: Cell) -> Bool { @cell(@position_of(cell)) == cell }
+
 // Returns the rows, and then the columns.
 pub fn lines(size: GridSize) -> List<Line> {
   List.filled_by(size, index => Line { direction: :row, index })
