@@ -31,11 +31,16 @@ pub fn keeps_orderings(size: GridSize, clues: [Clue], before: LineMarks, after: 
   true
 }
 
-fn ends_of(size: GridSize, clues: [Clue]) -> Ends {
-  claim result.size == size
-  claim result.start == 0 or any clue in clues { clue.end is :start and clue.count == result.start }
-  claim result.finish == 0
-    or any clue in clues { clue.end is :finish and clue.count == result.finish }
+// Each end that has any clues has the count of one of them.
+pub spec fn are_from(ends: Ends, clues: [Clue]) -> Bool {
+  (every clue in clues { ends.at(clue.end) > 0 })
+    and (ends.start == 0 or any clue in clues { clue.end is :start and clue.count == ends.start })
+    and (ends.finish == 0
+      or any clue in clues { clue.end is :finish and clue.count == ends.finish })
+}
+
+pub fn ends_of(size: GridSize, clues: [Clue]) -> Ends {
+  claim result.size == size and are_from(result, clues)
 
   var ends = Ends { size, start: 0, finish: 0 }
   for clue in clues {

@@ -2,11 +2,15 @@
 //
 // A tower shows from the start if no taller one is used yet, and from the finish if all the taller
 // ones are. So that only depends on the set of used heights, in which bit h - 1 is height h.
-import ./puzzle { GridSize, Height, is_ordering, seen_from_start, visible }
+import ./puzzle { End, GridSize, Height, is_ordering, seen_from_start, visible }
 
 // A clue's count, or 0 if there's none.
 pub type Count = Int where 0 <= it <= puzzle.max_size
 pub data Ends { size: GridSize, start: Count, finish: Count }
+
+pub fn Ends.at(self, end: End) -> Count {
+  if end is :start { @start } else { @finish }
+}
 
 pub inline fn bit_of(height: Height) -> u16 { u16(1) << (height - 1) }
 pub inline fn all_of(size: GridSize) -> u16 { (u16(1) << size) - 1 }
@@ -61,6 +65,7 @@ spec fn seen_after(towers: [Height], cells: Int) -> Int {
 pub proof fn at_a_cell(ends: Ends, towers: [Height], at: Int) {
   require fits_ends(ends, towers), 0 <= at < ends.size
   claim used_by(towers, at + 1) == used_by(towers, at) + bit_of(towers[at])
+  claim used_by(towers, at) & bit_of(towers[at]) == 0
   claim used_by(towers, at + 1) <= all_of(ends.size)
   claim if towers[at] == ends.size and ends.start > 0 { tally(ends, towers, at + 1) == ends.start }
 
@@ -80,6 +85,26 @@ pub proof fn at_the_finish(ends: Ends, towers: [Height]) {
 
   every_height_appears(ends.size, towers)
   tally_so_far(ends, towers, ends.size)
+}
+
+// An ordering fits the clues if its tally is right at the tallest tower and at the finish.
+pub proof fn tally_decides(ends: Ends, towers: [Height]) {
+  require is_ordering(ends.size, towers)
+  require every at in 0..ends.size {
+    if towers[at] == ends.size and ends.start > 0 { tally(ends, towers, at) + 1 == ends.start }
+  }
+
+  claim if tally(ends, towers, ends.size) == ends.last_tally() { fits_ends(ends, towers) }
+
+  every_height_appears(ends.size, towers)
+  tally_so_far(ends, towers, ends.size)
+  if ends.start > 0 and towers.find(ends.size) is some(at) {
+    used_heights(ends.size, towers, at)
+    one_more(ends.size, used_by(towers, at), towers[at])
+    tally_so_far(ends, towers, at)
+    one_cell(ends.size, towers, at)
+    hidden_by_tallest(ends.size, towers, at, ends.size)
+  }
 }
 
 pub proof fn every_height_appears(size: GridSize, towers: [Height]) {
