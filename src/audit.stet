@@ -7,8 +7,9 @@ import ./heights { Heights, LineMarks }
 import ./line_check
 import ./pencil
 import ./puzzle { Cell, Grid, GridSize, Height, Line, Position, Puzzle, max_size }
+import ./reasons
 import ./solutions { is_solution }
-import ./steps { Deduction, Guess, Step }
+import ./steps { DeadEnd, Deduction, Guess, Step }
 
 type Marks = [LineMarks; max_size]
 
@@ -31,10 +32,20 @@ spec fn fits_all_solutions(shown: Puzzle, marks: Marks) -> Bool {
 
 // Every ordering that fitted the line's clues and marks before the deduction still fits after it.
 spec fn spares_orderings(shown: Puzzle, deduction: Deduction) -> Bool {
+  line_check.spares(shown.size, shown.clues_of(deduction.line), deduction.before, deduction.after)
+}
+
+pub spec fn has_true_reasons(shown: Puzzle, step: Step) -> Bool {
+  match step {
+    :deduce(deduction) => reasons.justifies(shown, deduction)
+    :guess(guess) => is_dead_end(shown, guess.dead_end)
+      and every deduction in guess.deductions { reasons.justifies(shown, deduction) }
+  }
+}
+
+spec fn is_dead_end(shown: Puzzle, end: DeadEnd) -> Bool {
   every towers: List<Height> {
-    if line_check.remains(shown.size, shown.clues_of(deduction.line), deduction.before, towers) {
-      line_check.fits(deduction.after, towers)
-    }
+    not line_check.remains(shown.size, shown.clues_of(end.line), end.marks, towers)
   }
 }
 
@@ -65,7 +76,7 @@ spec fn has_line(marks: Marks, line: Line, quoted: LineMarks) -> Bool {
 pub fn passes(shown: Puzzle, solution: Grid, explanation: [Step]) -> Bool {
   claim if result { solutions.is_only_solution(shown, solution) }
   claim if result {
-    every step in explanation { is_sound(shown, step) }
+    every step in explanation { is_sound(shown, step) and has_true_reasons(shown, step) }
   }
 
   claim if result { pencil.is_unbroken(shown, explanation) }
@@ -122,7 +133,10 @@ fn replay(shown: Puzzle, earlier: ProofOnly<[Step]>, edit marks: Marks, step: St
     is_sound(shown, step) and keeps_solutions(shown, old marks, marks)
   }
 
-  claim if result { pencil.follows(shown, earlier, step) }
+  claim if result {
+    has_true_reasons(shown, step) and pencil.follows(shown, earlier, step)
+  }
+
   claim if result {
     every cell: Cell {
       every height: Height {
@@ -139,7 +153,10 @@ fn replay(shown: Puzzle, earlier: ProofOnly<[Step]>, edit marks: Marks, step: St
 }
 
 fn replay_deduction(shown: Puzzle, edit marks: Marks, deduction: Deduction) -> Bool {
-  claim if result { spares_orderings(shown, deduction) }
+  claim if result {
+    spares_orderings(shown, deduction) and reasons.justifies(shown, deduction)
+  }
+
   claim if result { keeps_solutions(shown, old marks, marks) }
   claim if result {
     has_line(old marks, deduction.line, deduction.before) and pencil.narrows(deduction)
@@ -155,8 +172,16 @@ fn replay_deduction(shown: Puzzle, edit marks: Marks, deduction: Deduction) -> B
   }
 
   line = deduction.line
-  if not only_crosses_out(deduction) { return false }
-  if not is_sound_on_line(shown, marks, line, deduction.before, deduction.after) { return false }
+  if not quotes_line(shown.size, marks, line, deduction.before) { return false }
+  if not only_crosses_out(deduction) or not reasons.holds(shown, deduction) { return false }
+  prove every grid: Grid {
+    if is_solution(shown, grid) and fits(marks, grid) {
+      line_check.fits(deduction.after, line.towers(grid))
+    }
+  } by {
+    solutions_remain(shown, marks, line, deduction.before)
+  }
+
   put_line(edit marks, line, deduction.after)
   prove keeps_solutions(shown, old marks, marks) by { cases line.direction }
   true
@@ -198,9 +223,12 @@ fn replay_guess(
 ) -> Bool {
   proved require are_left(shown, earlier, marks)
   claim if result {
-    every deduction in guess.deductions { spares_orderings(shown, deduction) }
+    every deduction in guess.deductions {
+      spares_orderings(shown, deduction) and reasons.justifies(shown, deduction)
+    }
   }
 
+  claim if result { is_dead_end(shown, guess.dead_end) }
   claim if result { keeps_solutions(shown, old marks, marks) }
   claim if result { pencil.guess_follows(shown, earlier, guess) }
   claim if result {
@@ -244,42 +272,36 @@ fn replay_guess(
   }
 
   end = guess.dead_end
-  if not is_sound_on_line(shown, supposed, end.line, end.marks, heights.no_marks) { return false }
+  if not quotes_line(shown.size, supposed, end.line, end.marks) { return false }
+  if not line_check.has_no_ordering(shown.size, shown.clues_of(end.line), end.marks) {
+    return false
+  }
+
+  proof solutions_remain(shown, supposed, end.line, end.marks)
   marks[place.row][place.column] = Heights.only(other)
   true
 }
 
-fn is_sound_on_line(
-  shown: Puzzle,
-  marks: Marks,
-  line: Line,
-  before: LineMarks,
-  after: LineMarks,
-) -> Bool {
-  claim if result { has_line(marks, line, before) }
-  claim if result {
-    every towers: List<Height> {
-      if line_check.remains(shown.size, shown.clues_of(line), before, towers) {
-        line_check.fits(after, towers)
-      }
-    }
-  }
+// Says whether the grid has this line, with the marks that a step quotes for it.
+fn quotes_line(size: GridSize, marks: Marks, line: Line, quoted: LineMarks) -> Bool {
+  claim if result { line.index < size and has_line(marks, line, quoted) }
 
-  claim if result {
-    line.index < shown.size and every grid: Grid {
-      if is_solution(shown, grid) and fits(marks, grid) {
-        line_check.fits(after, line.towers(grid))
-      }
-    }
-  }
-
-  if line.index >= shown.size { return false }
   for at in 0..max_size {
     cell = line.cell(at)
-    if marks[cell.row][cell.column] != before[at] { return false }
+    if marks[cell.row][cell.column] != quoted[at] { return false }
   }
 
-  line_check.keeps_orderings(shown.size, shown.clues_of(line), before, after)
+  line.index < size
+}
+
+// Each line of a solution that fits the marks is one of that line's remaining orderings.
+proof fn solutions_remain(shown: Puzzle, marks: Marks, line: Line, quoted: LineMarks) {
+  require line.index < shown.size, has_line(marks, line, quoted)
+  claim every grid: Grid {
+    if is_solution(shown, grid) and fits(marks, grid) {
+      line_check.remains(shown.size, shown.clues_of(line), quoted, line.towers(grid))
+    }
+  }
 }
 
 fn ends_on(size: GridSize, marks: Marks, solution: Grid) -> Bool {

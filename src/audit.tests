@@ -100,3 +100,28 @@ test "a guess is refused unless its cell has just two heights left" {
   guess = Guess { cell: line.cell(1), height: 1, deductions: [], dead_end }
   expect replay_guess(shown, proof_only([]), edit marks, guess) == is_allowed
 }
+
+test "a wrong count of orderings is refused, inside a guess or out of one" {
+  entry = sample()
+  var tried = [0, 0]
+  for number, step in entry.explanation {
+    var changed = copy entry.explanation
+    is_changed = match edit changed[number] {
+      :deduce(deduction) => miscount(edit deduction)
+      :guess(guess) => guess.deductions.find_where(taken => taken.reason is :orderings(_))
+          is some(at)
+        and miscount(edit guess.deductions[at])
+    }
+
+    expect passes(entry.puzzle, entry.solution, changed) == not is_changed
+    tried[Int(step is :guess(_))] += Int(is_changed)
+  }
+
+  expect tried.all(count => count > 0)
+}
+
+fn miscount(edit deduction: Deduction) -> Bool {
+  :orderings(count) = deduction.reason else return false
+  deduction.reason = :orderings(count - 1)
+  true
+}

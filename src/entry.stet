@@ -16,6 +16,7 @@ pub type Entry {
 }
   claim solutions.is_only_solution(@puzzle, @solution)
   claim every step in @explanation { audit.is_sound(@puzzle, step) }
+  claim every step in @explanation { audit.has_true_reasons(@puzzle, step) }
   claim pencil.is_unbroken(@puzzle, @explanation)
   claim pencil.finishes(@puzzle, @explanation, @solution)
   claim grading.is_grade(@grade, @puzzle.size, @explanation)

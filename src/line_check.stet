@@ -15,13 +15,23 @@ pub spec fn remains(size: GridSize, clues: [Clue], marks: LineMarks, towers: [He
     and every clue in clues { visible(towers, clue.end) == clue.count }
 }
 
-// Says whether all the orderings that remain under `before` also fit `after`.
-pub fn keeps_orderings(size: GridSize, clues: [Clue], before: LineMarks, after: LineMarks) -> Bool {
-  claim if result {
-    every towers: List<Height> {
-      if remains(size, clues, before, towers) { fits(after, towers) }
-    }
+// All the orderings that remain under `before` also fit `after`.
+pub spec fn spares(size: GridSize, clues: [Clue], before: LineMarks, after: LineMarks) -> Bool {
+  every towers: List<Height> {
+    if remains(size, clues, before, towers) { fits(after, towers) }
   }
+}
+
+pub fn has_no_ordering(size: GridSize, clues: [Clue], marks: LineMarks) -> Bool {
+  claim if result {
+    every towers: List<Height> { not remains(size, clues, marks, towers) }
+  }
+
+  reach.has_no_ordering(ends_of(size, clues), marks)
+}
+
+pub fn keeps_orderings(size: GridSize, clues: [Clue], before: LineMarks, after: LineMarks) -> Bool {
+  claim if result { spares(size, clues, before, after) }
 
   ends = ends_of(size, clues)
   for at in 0..size {
@@ -59,44 +69,8 @@ fn has_none_of(ends: Ends, marks: LineMarks, at: Position, removed: Heights) -> 
     }
   }
 
-  if removed.is_empty() or singles_rule_out(ends.size, marks, at, removed) { return true }
+  if removed.is_empty() { return true }
   var supposed = copy marks
   supposed[at] = removed
   reach.has_no_ordering(ends, supposed)
-}
-
-// This is a shortcut for most steps. Either the heights are placed in other cells, or this cell is
-// the only place for another height.
-fn singles_rule_out(size: GridSize, marks: LineMarks, at: Position, removed: Heights) -> Bool {
-  require at < size
-  claim if result {
-    every towers: List<Height> {
-      if is_ordering(size, towers) and fits(marks, towers) { not removed.has(towers[at]) }
-    }
-  }
-
-  var placed = Heights {}, elsewhere = Heights {}
-  for other in 0..size {
-    invariant every towers: List<Height> {
-      if is_ordering(size, towers) and fits(marks, towers) {
-        not placed.has(towers[at])
-          and every done in 0..other { done == at or elsewhere.has(towers[done]) }
-      }
-    }
-
-    if other == at { continue }
-    elsewhere = elsewhere.union(marks[other])
-    if marks[other].count() == 1 { placed = placed.union(marks[other]) }
-  }
-
-  if removed.without(placed).is_empty() { return true }
-  height = Heights.up_to(size).without(elsewhere.union(removed)).lowest() else return false
-  prove height <= size and not elsewhere.has(height) and not removed.has(height)
-  prove every towers: List<Height> {
-    if is_ordering(size, towers) and fits(marks, towers) { towers[at] == height }
-  } by {
-    if is_ordering(size, towers) { tallies.every_height_appears(size, towers) }
-  }
-
-  true
 }

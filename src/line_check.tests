@@ -14,6 +14,7 @@ test "it accepts just the removals that no remaining ordering supports" {
   var before = heights.blank_line(4)
   before[1] = Heights.only(marks[1][0])
   expect keeps_orderings(4, clues, before, heights.no_marks) == left.is_empty()
+  expect has_no_ordering(4, clues, before) == left.is_empty()
   for at in 0..4 {
     for height in 1..=4 {
       var after = copy before

@@ -25,6 +25,10 @@ pub type Grid = List<List<Height>>
 pub fn Puzzle.given_count(self) -> Int { @hints.count(hint => hint is :given(_, _)) }
 
 pub fn Puzzle.clues_of(self, line: Line) -> List<Clue> {
+  claim every clue: Clue {
+    result.has(clue) == (clue.line == line and @hints.has(:clue(clue)))
+  }
+
   @hints.filter_map(hint => if hint is :clue(clue) and clue.line == line {
     some(clue)
   } else {
