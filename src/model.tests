@@ -1,5 +1,6 @@
 // A slow and plain model of the puzzle, for the tests. It uses the program's types, and calls none
 // of its code.
+import ./difficulty { Difficulty }
 import ./puzzle { Line, Puzzle }
 
 // Lists the orderings of 1 to size, in dictionary order.
@@ -103,6 +104,17 @@ pub fn solutions(puzzle: Puzzle, start: Marks) -> List<Marks> {
   }
 
   found
+}
+
+// The grades, as README.md gives them.
+pub fn finishes(puzzle: Puzzle, level: Difficulty) -> Bool {
+  short = max(puzzle.size - 2, 1)
+  match level {
+    :easy => finishes_within(puzzle, short)
+    :medium => finishes_within(puzzle, short * short)
+    :hard => finishes_within(puzzle, 1_000_000)
+    :expert => finishes_by_guessing(puzzle)
+  }
 }
 
 // Says whether a reader finishes the puzzle without guessing, by using each clue by itself,

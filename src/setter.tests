@@ -1,25 +1,15 @@
+import ./grader { Grader }
 import ./model
-
-// The grades, as README.md gives them.
-fn is_within(sample: Puzzle, level: Difficulty) -> Bool {
-  short = max(sample.size - 2, 1)
-  match level {
-    :easy => model.finishes_within(sample, short)
-    :medium => model.finishes_within(sample, short * short)
-    :hard => model.finishes_within(sample, 1_000_000)
-    :expert => model.finishes_by_guessing(sample)
-  }
-}
 
 fn check_against_model(entry: Entry, wanted: Difficulty) {
   sample = entry.puzzle
   expect entry.grade == wanted
   expect model.solutions(sample, model.starting_marks(sample))
     == [entry.solution.flat_map(row => row.map(height => List.filled(1, Int(height))))]
-  expect Difficulty.all.first_where(level => is_within(sample, level)) == wanted
+  expect Difficulty.all.first_where(level => model.finishes(sample, level)) == wanted
   for spare in sample.hints {
     without = Puzzle { ..sample, hints: sample.hints.filter(hint => hint != spare) }
-    expect not is_within(without, wanted)
+    expect not model.finishes(without, wanted)
   }
 }
 
@@ -43,10 +33,42 @@ test "the same holds of the puzzle that's chosen, at size 6" {
   check_against_model(set_puzzle(6, wanted, 1) else panic("no puzzle"), wanted)
 }
 
+fn check_against_grader(entry: Entry, wanted: Difficulty) {
+  hints = entry.puzzle.hints
+  var judge = Grader(entry.puzzle.size)
+  expect entry.grade == wanted
+  for level in Difficulty.all {
+    expect judge.finishes(hints, level) == (Int(level) >= Int(wanted))
+  }
+
+  for spare in hints {
+    expect not judge.finishes(hints.filter(hint => hint != spare), wanted)
+  }
+}
+
+// Half of these are of size 9, which has its own solver.
+test "a large puzzle has the right grade and no spare hint" (seed: Int) {
+  set_time_limit(120s)
+  var rng = random.new(seed)
+  size: GridSize = if rng.chance(0.5) { 9 } else { rng.between(6, 8) }
+  wanted = Difficulty.all[rng.below(4)]
+  loop {
+    :drafted(draft) = attempt(size, wanted, none, edit rng) else continue
+    check_against_grader(write_up(draft.puzzle, draft.solution), wanted)
+    return
+  }
+}
+
+test "the same holds of the puzzle that's chosen, at each large size and difficulty" {
+  set_time_limit(120s)
+  (size, wanted) = (each(7..=9), each(Difficulty.all))
+  check_against_grader(set_puzzle(size, wanted, 1) else panic("no puzzle"), wanted)
+}
+
 test "the smallest sizes only have easy puzzles" {
   size = each(1, 2, 3)
   check_against_model(set_puzzle(size, :easy, 1) else panic("no puzzle"), :easy)
-  expect set_puzzle(size, :medium, 1) is none
+  expect set_puzzle(size, each(Difficulty.medium, :hard, :expert), 1) is none
 }
 
 test "a seed repeats its puzzle, and another seed gives another" {
