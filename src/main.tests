@@ -1,4 +1,5 @@
 // These tests run the real main on a simulated machine.
+import random
 import server/scenarios { CommandResult, run_command }
 import ./reader
 
@@ -48,7 +49,16 @@ test "a reader can follow the printed page to its solution" (
   with_tool(() => reader.check_page(run_command("-n {size} -d {wanted} --seed {seed}").stdout))
 }
 
-test "and at the small and large sizes" with scenarios {
+// Half of these are of size 9, whose lines are read in another way.
+test "and at the large sizes" (seed: Int) with scenarios {
+  set_time_limit(120s)
+  var rng = random.new(seed)
+  size = if rng.chance(0.5) { 9 } else { rng.between(7, 8) }
+  wanted = Difficulty.all[rng.below(4)]
+  with_tool(() => reader.check_page(run_command("-n {size} -d {wanted} --seed {seed}").stdout))
+}
+
+test "and on fixed seeds, from the smallest size to the largest" with scenarios {
   set_time_limit(120s)
   arguments = each(
     "-n 1 -d easy",

@@ -1,4 +1,5 @@
 // Plays the paper's reader, who has only the printed page, and checks each sentence by the model.
+import ./grader { Choices, Question, Survey }
 import ./model { Marks }
 import ./puzzle { Cell, Clue, End, Hint, Line, Puzzle }
 
@@ -15,10 +16,23 @@ pub fn check_page(page: Str) {
   for line in model.all_lines(size) { expect model.remaining(sample, solution, line).size == 1 }
 
   // No step removes a height that a solution has, so ending on one solution shows that it's alone.
-  (marks, has_guessed) = follow(sample, sentences(rows[explanation_at + 5..]))
+  script = sentences(rows[explanation_at + 5..])
+  marks = follow(sample, script)
   expect marks == solution and marks.all(cell => cell.size == 1)
-  expect rows[0].contains(if has_guessed { "needs guesses" } else { "needs no guesses" })
-  expect rows.all(row => row.size <= 80)
+  expect rows[0].starts_with("Skyline {size} by {size}, {grade_of(size, script)} (seed ")
+  expect rows.all(row => row.size <= 80 and row.bytes.all(byte => byte is ' '..='~'))
+}
+
+// Goes by the sentences alone, and the table in README.md.
+fn grade_of(size: Int, script: [Text]) -> Str {
+  if script.any(sentence => sentence.starts_with("Guess")) { return "expert, needs guesses" }
+  counts = script
+    .filter(sentence => sentence.contains(" ordering"))
+    .map(sentence => numbers(sentence.cut_text(" has ").1 else panic("{sentence}"))[0])
+  short = max(size - 2, 1)
+  if counts.all(count => count <= short) { return "easy, needs no guesses" }
+  if counts.all(count => count <= short * short) { return "medium, needs no guesses" }
+  "hard, needs no guesses"
 }
 
 fn numbers(text: Str) -> List<Int> {
@@ -58,11 +72,11 @@ fn sentences(rows: [Str]) -> List<Text> {
     .map(part => "{part}")
 }
 
-// Returns the marks at the end, and whether there was a guess.
-fn follow(sample: Puzzle, script: [Text]) -> (Marks, Bool) {
+// Returns the marks at the end.
+fn follow(sample: Puzzle, script: [Text]) -> Marks {
   var marks = model.starting_marks(sample), if_wrong: Marks? = none, note = ""
-  var line = Line { direction: :row, index: 0 }, left = List<List<Int>>()
-  for sentence in script {
+  var line = Line { direction: :row, index: 0 }, spared: [Choices; 9] = [0; 9]
+  for number, sentence in script {
     if sentence.starts_with("Guess that ") {
       [row, column, height] = numbers(sentence) else panic("{sentence}")
       place = (row - 1) * sample.size + column - 1
@@ -72,52 +86,112 @@ fn follow(sample: Puzzle, script: [Text]) -> (Marks, Bool) {
       (if_wrong, note) = (other, "Undo the guess, and note that r{row}c{column} isn't {height}")
       marks[place] = [height]
     } else if sentence == "That's a dead end" {
-      expect left.is_empty()
+      expect script[number - 1].contains(" has no ordering ")
     } else if sentence.starts_with("Undo") {
-      expect sentence == note
+      expect sentence == note and script[number - 1] == "That's a dead end"
       marks = if_wrong.take() else panic("there's no guess to undo")
     } else if sentence.strip_prefix("So ") is some(clauses) {
-      for clause in clauses.split(';') { cross_out(edit marks, sample.size, line, left, clause) }
+      expect script[number - 1].starts_with("Row ") or script[number - 1].starts_with("Column ")
+      for clause in clauses.split(';') { cross_out(edit marks, sample.size, line, spared, clause) }
     } else {
       direction: puzzle.Direction = if sentence.starts_with("Row ") { :row } else { :column }
       line = Line { direction, index: numbers(sentence)[0] - 1 }
-      left = model.remaining(sample, marks, line)
-      check_reason(sample, marks, line, left, sentence)
+      cells = List.filled_by(sample.size, at => marks[model.place(sample.size, line, at)])
+      spared = check_reason(sample, line, cells, sentence)
     }
   }
 
   expect if_wrong is none
-  (marks, not note.is_empty())
+  marks
 }
 
-fn check_reason(sample: Puzzle, marks: Marks, line: Line, left: [List<Int>], sentence: Str) {
-  cells = List.filled_by(sample.size, at => marks[model.place(sample.size, line, at)])
-  words = sentence.replace(",", "").replace(":", "").words().map(word => "{word}")
-  sides = if line.direction is :row { ["left", "right"] } else { ["top", "bottom"] }
-  for at, word in words {
-    if word == "from" {
-      end = End.all[sides.find(words[at + 2]) else panic("{sentence}")]
-      expect sample.hints.has(:clue(Clue { line, end, count: numbers(words[at - 1])[0] }))
+// Returns the heights that each cell has to keep: those that the sentence's reason doesn't rule out
+// by itself, and those that a remaining ordering supports.
+fn check_reason(sample: Puzzle, line: Line, cells: Marks, sentence: Str) -> [Choices; 9] {
+  clues = sample.hints.filter_map(hint => if hint is :clue(clue) and clue.line == line {
+    some(clue)
+  } else {
+    none
+  })
+
+  var question = Question { size: sample.size, clues: [0, 0], cells: [0; 9] }
+  for clue in clues { question.clues[Int(clue.end)] = clue.count }
+  for at, cell in cells { question.cells[at] = as_choices(cell) }
+  left = grader.survey(question)
+
+  quoted = quoted_clues(line, sentence)
+  expect quoted.all(clue => clues.has(clue))
+  var spared = match sentence.cut_text(" has ").1 {
+    none => {
+      [clue] = quoted else panic("{sentence}")
+      grader.clue_alone(sample.size, clue).supported
+    }
+    some(fact) if fact.starts_with("its ") => after_placed(question, numbers(fact))
+    some(fact) if fact.starts_with("only one place") => after_only_place(question, numbers(fact)[0])
+    some(fact) if fact.starts_with("no ordering") => {
+      expect quoted == clues and left.count == 0
+      expect numbers(fact) == cells.map(cell => as_number(cell))
+      question.cells
+    }
+    some(fact) => {
+      expect quoted == clues and numbers(fact) == [left.count] + listed(sample, line, cells, left)
+      left.supported
     }
   }
 
-  (_, some(fact)) = sentence.cut_text(" has ") else return
-  if fact.starts_with("its ") {
-    expect numbers(fact).all(height => cells.has([height]))
-  } else if fact.starts_with("only one place") {
-    expect cells.count(cell => cell.has(numbers(fact)[0])) == 1
-  } else if fact.starts_with("no ordering") {
-    expect left.is_empty() and numbers(fact) == cells.map(cell => as_number(cell))
-  } else {
-    listed = if left.size <= 49 { left.map(towers => as_number(towers)) } else { [] }
-    expect numbers(fact) == [left.size] + listed
-  }
+  for at, choices in left.supported { spared[at] |= choices }
+  spared
 }
+
+fn quoted_clues(line: Line, sentence: Str) -> List<Clue> {
+  words = sentence.replace(",", "").replace(":", "").words().map(word => "{word}")
+  sides = if line.direction is :row { ["left", "right"] } else { ["top", "bottom"] }
+  var clues = List<Clue>()
+  for at, word in words {
+    if word == "from" {
+      end = End.all[sides.find(words[at + 2]) else panic("{sentence}")]
+      clues.push(Clue { line, end, count: numbers(words[at - 1])[0] })
+    }
+  }
+
+  clues
+}
+
+fn after_placed(question: Question, placed: [Int]) -> [Choices; 9] {
+  var spared = copy question.cells
+  for height in placed {
+    expect question.cells.has(1 << height)
+    for edit cell in spared {
+      if cell != 1 << height { cell &= ~(1 << height) }
+    }
+  }
+
+  spared
+}
+
+fn after_only_place(question: Question, height: Int) -> [Choices; 9] {
+  expect question.cells.count(cell => cell & (1 << height) != 0) == 1
+  var spared = copy question.cells
+  for edit cell in spared {
+    if cell & (1 << height) != 0 { cell = 1 << height }
+  }
+
+  spared
+}
+
+fn listed(sample: Puzzle, line: Line, cells: Marks, left: Survey) -> List<Int> {
+  if left.count > 49 { return [] }
+  var marks = model.starting_marks(sample)
+  for at, cell in cells { marks[model.place(sample.size, line, at)] = cell }
+  model.remaining(sample, marks, line).map(towers => as_number(towers))
+}
+
+fn as_choices(heights: [Int]) -> Choices { heights.sum(height => 1 << height) }
 
 fn as_number(digits: [Int]) -> Int { numbers(digits.map(digit => "{digit}").join(""))[0] }
 
 // Applies a clause such as "r1c2 is 3" or "r1c2 and r1c3 aren't 4 or 5".
-fn cross_out(edit marks: Marks, size: Int, line: Line, left: [List<Int>], clause: Str) {
+fn cross_out(edit marks: Marks, size: Int, line: Line, spared: [Choices; 9], clause: Str) {
   words = clause.words().list()
   named = words.filter(word => not word.starts_with("r")).flat_map(word => numbers(word))
   for word in words.filter(word => word.starts_with("r")) {
@@ -125,7 +199,8 @@ fn cross_out(edit marks: Marks, size: Int, line: Line, left: [List<Int>], clause
     place = (row - 1) * size + column - 1
     at = if line.direction is :row { column - 1 } else { row - 1 }
     expect place == model.place(size, line, at) and named.all(height => marks[place].has(height))
+    before = as_choices(marks[place])
     marks[place].retain(height => named.has(height) == words.has("is"))
-    expect left.all(towers => marks[place].has(towers[at]))
+    expect before & spared[at] & ~as_choices(marks[place]) == 0
   }
 }
