@@ -1,5 +1,5 @@
 // These tests run the real main on a simulated machine.
-import random
+import sim
 import server/scenarios { CommandResult, run_command }
 import ./reader
 
@@ -50,11 +50,9 @@ test "a reader can follow the printed page to its solution" (
 }
 
 // Half of these are of size 9, whose lines are read in another way.
-test "and at the large sizes" (seed: Int) with scenarios {
+test "and at the large sizes" (wanted: Difficulty) with scenarios {
   set_time_limit(120s)
-  var rng = random.new(seed)
-  size = if rng.chance(0.5) { 9 } else { rng.between(7, 8) }
-  wanted = Difficulty.all[rng.below(4)]
+  (size, seed) = (sim.one_of([7, 8, 9, 9]), Sim.below(fresh_seeds))
   with_tool(() => reader.check_page(run_command("-n {size} -d {wanted} --seed {seed}").stdout))
 }
 

@@ -1,3 +1,4 @@
+import sim
 import ./grader { Grader }
 import ./model
 
@@ -46,10 +47,11 @@ fn check_against_grader(entry: Entry, wanted: Difficulty) {
   }
 }
 
-// Half of these are of size 9, which has its own solver.
+// Half of these are of size 9, which has its own solver. Generated seeds lean toward a few small
+// numbers, so the stream is drawn too.
 test "a large puzzle has the right grade and no spare hint" (seed: Int) {
   set_time_limit(120s)
-  var rng = random.new(seed)
+  var rng = random.stream(seed, Sim.below(1_000_000))
   size: GridSize = if rng.chance(0.5) { 9 } else { rng.between(6, 8) }
   wanted = Difficulty.all[rng.below(4)]
   loop {

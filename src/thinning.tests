@@ -1,4 +1,5 @@
 import random
+import ./grader { Grader }
 import ./squares
 
 type SmallSize = Int where 3 <= it <= 6
@@ -28,5 +29,35 @@ test "a rival only stops a puzzle that wouldn't beat it, and hides no grade that
       expect thinned(size, wanted, seed, rival) is :too_easy
     }
     :outdone => panic("it had no rival")
+  }
+}
+
+// Thinning seldom leaves a large puzzle too easy, so this asks about puzzles of every level.
+test "at size 9, a puzzle is too easy just when the grader finishes it at the level below" (
+  seed: Int,
+) {
+  var rng = random.new(seed), judge = Grader(9)
+  solution = squares.random_grid(9, edit rng)
+  :kept(hints) = thin(Difficulty.all[rng.below(4)], solution, none, edit rng) else return
+  all = List.filled_by(hints.size, number => u8(number))
+  blank = NineSolver()
+  for (wanted, below) in [
+    (Difficulty.medium, Difficulty.easy),
+    (:hard, :medium),
+    (:expert, :hard),
+  ] {
+    memo = blank.new_memo(wanted)
+    work = Thinning {
+      wanted,
+      rival: none,
+      hints,
+      clue_count: 36,
+      candidates: all,
+      blank,
+      solved: blank,
+      memo,
+    }
+
+    expect work.is_too_easy_with(all) == judge.finishes(hints, below)
   }
 }
