@@ -111,14 +111,7 @@ fn starting_marks(shown: Puzzle) -> Marks {
     }
   }
 
-  for done, hint in shown.hints {
-    invariant every cell: Cell {
-      every height: Height {
-        has(marks, cell, height)
-          == pencil.is_marked_at_first(Puzzle { ..shown, hints: shown.hints[..done] }, cell, height)
-      }
-    }
-
+  for hint in shown.hints {
     if hint is :given(cell, height) {
       marks[cell.row][cell.column] = marks[cell.row][cell.column].within(Heights.only(height))
     }
@@ -183,7 +176,6 @@ fn replay_deduction(shown: Puzzle, edit marks: Marks, deduction: Deduction) -> B
   }
 
   put_line(edit marks, line, deduction.after)
-  prove keeps_solutions(shown, old marks, marks) by { cases line.direction }
   true
 }
 

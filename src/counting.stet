@@ -62,8 +62,8 @@ fn ways_to_go_on(
   if known[used][seen] > 0 { return known[used][seen] - 1 }
   var total: u32 = 0
   for shorter in 0..ends.size {
+    // The total has the ways whose next tower is one of the heights that have been tried.
     invariant total == ways(ends, marks, cells, used, seen, shorter)
-    invariant is_right(ends, marks, known)
 
     height = shorter + 1
     if can_be_next(ends, marks[cells], used, seen, height) {

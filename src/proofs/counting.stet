@@ -63,23 +63,7 @@ proof fn counts_agree(ends: Ends, clues: [Clue], marks: LineMarks, start: [Heigh
   } else if up_to > 0 {
     counts_agree(ends, clues, marks, start, up_to - 1)
     counts_agree(ends, clues, marks, start + [up_to], ends.size)
-    next_changes_nothing(ends, marks, start, up_to, start.size)
   }
-}
-
-proof fn next_changes_nothing(
-  ends: Ends,
-  marks: LineMarks,
-  start: [Height],
-  next: Height,
-  cells: Int,
-) {
-  require 0 <= cells <= start.size
-  claim used_by(start + [next], cells) == used_by(start, cells)
-  claim tally(ends, start + [next], cells) == tally(ends, start, cells)
-  claim can_start(ends, marks, start + [next], cells) == can_start(ends, marks, start, cells)
-
-  if cells > 0 { next_changes_nothing(ends, marks, start, next, cells - 1) }
 }
 
 proof fn same_clues(ends: Ends, clues: [Clue], marks: LineMarks, towers: [Height]) {
@@ -99,7 +83,6 @@ proof fn whole_line(ends: Ends, marks: LineMarks, towers: [Height]) {
     tallies.at_the_finish(ends, towers)
   } else if can_start(ends, marks, towers, ends.size) {
     what_can_start(ends, marks, towers, ends.size)
-    prove is_ordering(ends.size, towers)
     tallies.tally_decides(ends, towers)
   }
 }
@@ -111,9 +94,6 @@ proof fn fitting_can_start(ends: Ends, marks: LineMarks, towers: [Height], cells
   if cells > 0 {
     fitting_can_start(ends, marks, towers, cells - 1)
     tallies.at_a_cell(ends, towers, cells - 1)
-    (used, height) = (used_by(towers, cells - 1), towers[cells - 1])
-    prove used & bit_of(height) == 0
-    prove height < ends.size or ends.start == 0 or is_seen(ends, used, height)
   }
 }
 
