@@ -50,25 +50,43 @@ src/setter.stet draws solved grids on every core, and src/thinning.stet drops ea
 difficulty can spare. It asks src/small_solver.stet, or src/nine_solver.stet at size 9, which pass
 the results between crossing lines until nothing changes. src/board.stet then solves the best puzzle
 in a reader's order, for the explanation, and src/audit.stet checks that without the bitsets.
+src/entry.stet lists the claims about a finished puzzle.
 
 On four cores with AVX-512, a 9 by 9 puzzle takes about 3 ms, or 7 ms for an expert one, and under
 3 MB. With only AVX2 it takes about a fifth longer.
 
 ## How sure it is
-**Checked on every run.** The audit replays the explanation, and the program stops without printing
-if a step is wrong or the steps don't finish the grid. It's proved that when the audit passes:
+**Checked on every run.** The audit replays the explanation, and the setter compares its grade with
+the one that was asked for. If either finds a fault, the program stops with exit code 101 and prints
+no page. It's proved that a puzzle which gets past them has all of these:
 - The solution has each height once in every row and column, and agrees with each given tower. Each
   edge clue equals the count visible in it.
 - The puzzle has no other solution.
 - No deduction removes a height that's in an ordering which fits the line's clues and the marks that
   the deduction starts from.
+- Each step starts from just the marks that the earlier ones left, and only crosses marks out. After
+  the last, each cell's only mark is its tower in the solution.
+- Each deduction's reason is true, and is enough by itself for all that it crosses out. Where it
+  counts a line's orderings, the count is exact.
+- A guess is made in a cell that has two heights left, and leads to a line that has no ordering.
+- The puzzle has the size that was asked for, and its hardest step is of the difficulty that was
+  asked for, by the table above.
 
-**Only tested,** mostly against a slow model that calls none of the program's code, or against the
-plain version of the program in src/plain/:
-- The bitsets and the solvers, and that their puzzles pass the audit.
-- The difficulty, and that no hint is spare (up to size 6).
+**Proved of the page.** Its first line gives that size and difficulty, and says "needs no guesses"
+just when no step is a guess. A run that sets a puzzle and exits with 0 has printed that page.
+
+The proofs stop at the first line of the page. They cover the grids and the steps as data, and not
+the text that's made from them. Nor do they say that a puzzle is ever found, or passes its checks.
+
+**Only tested:**
+- That no easier explanation exists than the one that's printed, and that no hint is spare. Both are
+  tested on generated seeds at sizes 4 to 9. Up to size 6 that's against a slow model, and from size
+  6 against a quicker grader that's compared with the model. Neither calls the program's code.
+- The drawn grids and the sentences, with the orderings that they list. A test reads the page as a
+  reader would, at every size. It holds each removal to the reason that's printed for it, works out
+  the grade from the sentences, and has to end on the printed solution.
+- The bitsets and the solvers, and that their puzzles pass the checks. They're compared with the
+  model, and with the plain version of the program in src/plain/.
 - That the choice of a puzzle doesn't depend on the order in which the cores finish.
-- The printed text. A test reads the page as a reader would, checks each sentence, and has to end on
-  the printed solution, with no guess unless the heading says so.
 - That a seed gives the same page as in the plain version. test/stock.sh has the checksums of 224 of
   those pages, of sizes 6 to 9.
