@@ -1,6 +1,11 @@
 # Notes
 
 ## Open questions
+- **May a guess remove a height that an ordering supports?** The spec says that an explanation never
+  does, but also implies that some puzzles need guesses. A guess is only made when every mark has
+  such support, so each expert page crosses out a supported height, after showing that it leads to
+  a dead end. We take the rule to be about deductions. The stricter reading would mean dropping the
+  expert level, or having it guess the right height and give no reason.
 - **Does a bitset need a bit of memory for each ordering?** The spec holds a line's orderings as a
   bitset over ranked permutations. We take it that the bitset may be stored in a shorter form, since
   the intersections have to be quick. There's one ranking, for a line of eight, and a set is stored
@@ -15,7 +20,8 @@
 ## Rules that must always hold
 1. Every puzzle has exactly one solution, and it's the one that's printed.
 2. Each edge clue equals the count of towers that are visible in that solution.
-3. An explanation never removes a height that a remaining ordering supports.
+3. An explanation never removes a height that a remaining ordering supports, unless it has guessed
+   that height and reached a dead end (see the open questions).
 4. A puzzle that's graded as needing no guesses is finished by the printed deductions alone.
 5. A puzzle has the difficulty that the editor asked for: it's no harder, and no easier.
 6. A puzzle is sparse: without any one of its hints, it couldn't be solved at its difficulty.

@@ -63,12 +63,13 @@ no page. It's proved that a puzzle which gets past them has all of these:
   edge clue equals the count visible in it.
 - The puzzle has no other solution.
 - No deduction removes a height that's in an ordering which fits the line's clues and the marks that
-  the deduction starts from.
+  the deduction starts from. A guess does remove such a height, so this rule leaves guesses out.
 - Each step starts from just the marks that the earlier ones left, and only crosses marks out. After
   the last, each cell's only mark is its tower in the solution.
 - Each deduction's reason is true, and is enough by itself for all that it crosses out. Where it
   counts a line's orderings, the count is exact.
 - A guess is made in a cell that has two heights left, and leads to a line that has no ordering.
+  All that it crosses out for good is the height that was guessed.
 - The puzzle has the size that was asked for, and its hardest step is of the difficulty that was
   asked for, by the table above.
 

@@ -1,8 +1,8 @@
 // Checks a finished puzzle before it's printed, without trusting the code that set it.
 //
-// It replays the explanation on marks of its own. No step may remove a height that a remaining
-// ordering supports, so every solution fits the marks throughout. If those end on one grid, there's
-// no other solution.
+// It replays the explanation on marks of its own. No deduction may remove a height that a remaining
+// ordering supports, and a guess only removes one that leads to a dead end. So every solution fits
+// the marks throughout, and if those end on one grid, there's no other solution.
 import ./heights { Heights, LineMarks }
 import ./line_check
 import ./pencil
