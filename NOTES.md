@@ -6,6 +6,15 @@
   such support, so each expert page crosses out a supported height, after showing that it leads to
   a dead end. We take the rule to be about deductions. The stricter reading would mean dropping the
   expert level, or having it guess the right height and give no reason.
+- **Should one seed give unrelated puzzles at each difficulty?** Today the difficulties draw the same
+  grids, so their puzzles often have the same solution. At size 9, four seeds in five give such a
+  pair, and seed 4 gives one solution for easy, medium and expert. A paper that used the date as its
+  seed could print one puzzle's answer beside another. Mixing the difficulty into the seed would
+  cure that, but earlier seeds would no longer give their pages.
+- **Should there be a limit on a hard step?** Today there's none, and a step that has more than 49
+  orderings only counts them. A hard puzzle of size 9 always has such a step, typically of about 250
+  orderings and at times of over 10,000, which a reader has to take on trust. A limit, or a shorter
+  argument for such steps, would change the pages of earlier seeds.
 - **Does a bitset need a bit of memory for each ordering?** The spec holds a line's orderings as a
   bitset over ranked permutations. We take it that the bitset may be stored in a shorter form, since
   the intersections have to be quick. There's one ranking, for a line of eight, and a set is stored

@@ -7,7 +7,8 @@ line-by-line explanation.
     tmp/skyline --size 4 --difficulty medium --seed 1
 
 The size is 1 to 9. Without `--seed` it picks one, and prints it so that you can repeat the puzzle.
-Here's part of what that command prints:
+Give each puzzle its own seed, since one seed often gives the same solution at two difficulties.
+Here's part of what the command above prints:
 
                 2
       +---+---+---+---+
@@ -25,7 +26,7 @@ Here's part of what that command prints:
          So r3c4 isn't 4.
 
 It exits with 1 if it finds no puzzle that hard (sizes below 4 only give easy ones), with 2 for a
-wrong option, and with 3 if the output can't be written.
+wrong option, and with 3 if the page can't be written. A closed pipe ends it quietly with 141.
 
 ## Difficulty
 At every level a reader uses each clue by itself, and the rule that a line has each height once. The

@@ -8,8 +8,8 @@ import ./thinning { Rival, Score }
 // The puzzle is the sparsest of at least this many, which is also the size of a batch.
 const shortlist_size = 16
 
-// The rarest puzzle that exists is a hard one of size 4, which about 1 attempt in 100 gives. So
-// this many attempts miss it less than once in 10^15 runs.
+// The rarest puzzle that thinning gives is a hard one of size 4, in about 1 attempt in 100. So this
+// many attempts miss it less than once in 10^15 runs.
 const max_attempts = 4096
 
 // A puzzle that hasn't been explained, since only the one that's chosen needs to be.
