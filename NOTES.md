@@ -45,4 +45,5 @@
   height's only place, then the line with the fewest orderings, and last the guess that reaches a
   dead end soonest.
 - A step lists its line's orderings if there are at most 49, and otherwise only counts them.
-- The page is plain ASCII, at most 80 columns wide.
+- The page is plain ASCII, at most 80 columns wide. A dead end's marks that don't fit in one row
+  break after a `|`.

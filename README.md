@@ -87,6 +87,7 @@ the text that's made from them. Nor do they say that a puzzle is ever found, or 
 - The drawn grids and the sentences, with the orderings that they list. A test reads the page as a
   reader would, at every size. It holds each removal to the reason that's printed for it, works out
   the grade from the sentences, and has to end on the printed solution.
+- That the page fits in 80 columns. That's also tested on generated steps, with any marks.
 - The bitsets and the solvers, and that their puzzles pass the checks. They're compared with the
   model, and with the plain version of the program in src/plain/.
 - That the choice of a puzzle doesn't depend on the order in which the cores finish.

@@ -217,14 +217,19 @@ fn Narrator.end_sentence(edit self) {
   room = page_width - @indent
   var start = 0
   while @sentence.size - 1 - start > room {
-    rest = @sentence.bytes[start..]
-    length = rest[..room + 1].find_last(' ') else rest.find(' ') else break
-    @page.add(@sentence[start..start + length])
+    end = start + row_length(@sentence.bytes[start..], room)
+    @page.add(@sentence[start..end])
     @page.push('\n')
     @add_spaces(@indent)
-    start += length + 1
+    start = if @sentence[end] == ' ' { end + 1 } else { end }
   }
 
   @page.add(@sentence[start..])
   @sentence.clear()
+}
+
+// Only a dead end's marks can be too long a word for a row, and they break between two cells.
+fn row_length(rest: [u8], room: Int) -> Int {
+  if rest[..room + 1].find_last(' ') is some(space) { return space }
+  1 + (rest[..room].find_last('|') else panic("any other word fits in a row"))
 }

@@ -1,5 +1,7 @@
 import ./difficulty { Difficulty }
 import ./entry { write_up }
+import ./plain/catalog { Catalog }
+import ./plain/narration as plain_narration
 import ./plain/page as plain_page
 import ./puzzle { Grid, GridSize, Puzzle }
 import ./reader
@@ -40,5 +42,9 @@ test "a reader can follow a page with a very long list of marks" {
   clues: List<Int> = [1, 2, 4, 5, 6, 8, 12, 13, 15, 17, 19, 20, 22, 23, 26, 29, 30, 31, 33, 35]
   givens: List<Int> = [40, 56, 61, 83, 88, 101, 111]
   shown = Puzzle { size: 9, hints: (clues + givens).map(number => all[number]) }
-  reader.check_page(render(write_up(shown, solution), 0))
+  entry = write_up(shown, solution)
+  page = render(entry, 0)
+  reader.check_page(page)
+  expect page.contains("|123456789|1246789|\n       123456789.\n")
+  expect page.ends_with(plain_narration.narrate(Catalog(9), shown, entry.explanation))
 }

@@ -42,14 +42,22 @@ fn narrate_guess(catalog: Catalog, shown: Puzzle, label: Str, guess: Guess) -> T
 // Starts each sentence on a new row, and hangs them all from the label.
 fn paragraph(label: Str, sentences: [Text]) -> Text {
   var text = ""
-  room = F64(page_width - label.size - 1)
+  room = page_width - label.size - 1
   for sentence in sentences {
-    for row in wrapping.at_spaces(sentence, room, word => F64(word.size)) {
+    rows = wrapping.at_spaces(sentence, F64(room), word => F64(word.size))
+    for row in rows.flat_map(words => split_marks(words, room)) {
       text.add(if text.is_empty() { "{label} {row}\n" } else { "{" ".repeat(label.size)} {row}\n" })
     }
   }
 
   text
+}
+
+// Breaks a list of marks between two cells, if it's too long for a row.
+fn split_marks(row: Text, room: Int) -> List<Text> {
+  if row.size <= room { return [row] }
+  bar = row[..room].find_last('|') else panic("{row}")
+  [row[..bar + 1], row[bar + 1..]]
 }
 
 fn describe_deduction(catalog: Catalog, shown: Puzzle, deduction: Deduction) -> List<Text> {
