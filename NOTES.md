@@ -1,11 +1,6 @@
 # Notes
 
 ## Open questions
-- **May a guess remove a height that an ordering supports?** The spec says that an explanation never
-  does, but also implies that some puzzles need guesses. A guess is only made when every mark has
-  such support, so each expert page crosses out a supported height, after showing that it leads to
-  a dead end. We take the rule to be about deductions. The stricter reading would mean dropping the
-  expert level, or having it guess the right height and give no reason.
 - **Should one seed give unrelated puzzles at each difficulty?** Today the difficulties draw the same
   grids, so their puzzles often have the same solution. At size 9, four seeds in five give such a
   pair, and seed 4 gives one solution for easy, medium and expert. A paper that used the date as its
@@ -15,28 +10,22 @@
   orderings only counts them. A hard puzzle of size 9 always has such a step, typically of about 250
   orderings and at times of over 10,000, which a reader has to take on trust. A limit, or a shorter
   argument for such steps, would change the pages of earlier seeds.
-- **Does a bitset need a bit of memory for each ordering?** The spec holds a line's orderings as a
-  bitset over ranked permutations. We take it that the bitset may be stored in a shorter form, since
-  the intersections have to be quick. There's one ranking, for a line of eight, and a set is stored
-  as the near and far halves of its orderings. A shorter line is padded to eight, and a line of nine
-  is split by the height in an end cell. Only the marks are kept between readings of a line, and its
-  set is intersected again from the precomputed bitsets. src/plain/ has the flat form.
-- **Which sizes?** The spec gives none. Sizes are 1 to 9, so that a height is one digit. A larger
-  size would also need another way to read a line.
-- **May a puzzle show towers inside the grid?** The spec only speaks of edge clues, but they seldom
-  pin down a large square. So a puzzle may have given towers, and edge clues are preferred to them.
 
 ## Rules that must always hold
 1. Every puzzle has exactly one solution, and it's the one that's printed.
 2. Each edge clue equals the count of towers that are visible in that solution.
-3. An explanation never removes a height that a remaining ordering supports, unless it has guessed
-   that height and reached a dead end (see the open questions).
+3. A deduction never removes a height that a remaining ordering supports. That's what the rule in
+   SPEC.md is about: a guess may cross out a supported height once it has shown a dead end.
 4. A puzzle that's graded as needing no guesses is finished by the printed deductions alone.
 5. A puzzle has the difficulty that the editor asked for: it's no harder, and no easier.
 6. A puzzle is sparse: without any one of its hints, it couldn't be solved at its difficulty.
 
 ## Other rules
+- Sizes are 1 to 9, and those below 4 need only give easy puzzles.
 - The default is a medium puzzle of size 5.
+- A puzzle may have given towers. Edge clues are preferred to them.
+- A bitset may be stored in a shorter form than a bit for each ordering, and be intersected afresh
+  at each reading of its line.
 - The puzzle is the one with the fewest hints among at least 16 of the right difficulty, or among
   those that 4,096 attempts give. A tie goes to the one with fewer given towers. It needn't be the
   sparsest that exists.
