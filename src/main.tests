@@ -68,3 +68,25 @@ test "and on fixed seeds, from the smallest size to the largest" with scenarios 
   )
   with_tool(() => reader.check_page(run_command("{arguments} --seed 1").stdout))
 }
+
+fn printed_solution(size: Int, wanted: Difficulty, seed: Int) -> Text {
+  page = run_command("-n {size} -d {wanted} --seed {seed}").stdout
+  rest = page.cut_text("\nSolution\n").1 else panic("no solution")
+
+  // The clues are left out, since they can differ around the same towers.
+  rows = rest.cut_text("\nExplanation\n").0.lines()
+  rows.filter_map(row => row.cut('|').1).map(row => row.cut_last('|').0).join("\n")
+}
+
+test "a fortnight's stock of sizes 6 to 9 has 224 different solutions" with scenarios {
+  set_time_limit(120s)
+  size = each(6..=9)
+  with_tool(() => {
+    var solutions = Set<Text>()
+    for wanted in Difficulty.all {
+      for seed in 1..=14 { solutions.add(printed_solution(size, wanted, seed)) }
+    }
+
+    expect solutions.size == 4 * 14
+  })
+}
