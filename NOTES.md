@@ -1,11 +1,6 @@
 # Notes
 
 ## Open questions
-- **Should one seed give unrelated puzzles at each difficulty?** Today the difficulties draw the same
-  grids, so their puzzles often have the same solution. At size 9, four seeds in five give such a
-  pair, and seed 4 gives one solution for easy, medium and expert. A paper that used the date as its
-  seed could print one puzzle's answer beside another. Mixing the difficulty into the seed would
-  cure that, but earlier seeds would no longer give their pages.
 - **Should there be a limit on a hard step?** Today there's none, and a step that has more than 49
   orderings only counts them. A hard puzzle of size 9 always has such a step, typically of about 250
   orderings and at times of over 10,000, which a reader has to take on trust. A limit, or a shorter
@@ -19,6 +14,8 @@
 4. A puzzle that's graded as needing no guesses is finished by the printed deductions alone.
 5. A puzzle has the difficulty that the editor asked for: it's no harder, and no easier.
 6. A puzzle is sparse: without any one of its hints, it couldn't be solved at its difficulty.
+7. The four difficulties are unrelated, for one seed and for neighbouring seeds. They share a
+   solution only by chance.
 
 ## Other rules
 - Sizes are 1 to 9, and those below 4 need only give easy puzzles.

@@ -7,7 +7,8 @@ line-by-line explanation.
     tmp/skyline --size 4 --difficulty medium --seed 1
 
 The size is 1 to 9. Without `--seed` it picks one, and prints it so that you can repeat the puzzle.
-Give each puzzle its own seed, since one seed often gives the same solution at two difficulties.
+The difficulties are unrelated, for one seed and for neighbouring seeds, so they share a solution
+only by chance. Small sizes have few solutions (576 at size 4), so those can still repeat.
 Here's part of what the command above prints:
 
                 2
@@ -90,6 +91,7 @@ the text that's made from them. Nor do they say that a puzzle is ever found, or 
 - That the page fits in 80 columns. That's also tested on generated steps, with any marks.
 - The bitsets and the solvers, and that their puzzles pass the checks. They're compared with the
   model, and with the plain version of the program in src/plain/.
+- That the solutions of one seed's difficulties, and of neighbouring seeds, are unrelated.
 - That the choice of a puzzle doesn't depend on the order in which the cores finish.
 - That a seed gives the same page as in the plain version. test/stock.sh has the checksums of 224 of
   those pages, of sizes 6 to 9.

@@ -2,7 +2,8 @@ import ./entry { Entry }
 import ./puzzle { Clue, Hint }
 import ./setter
 
-fn sample() -> Entry { setter.set_puzzle(5, :expert, 3) else panic("no puzzle") }
+// This seed has a step that counts orderings inside a guess, which few do at this size.
+fn sample() -> Entry { setter.set_puzzle(5, :expert, 1) else panic("no puzzle") }
 
 test "an explanation that stops early is refused" {
   entry = sample()

@@ -60,11 +60,20 @@ fn Agenda.note(edit self, take done: Done) {
 fn run(size: GridSize, wanted: Difficulty, seed: Int, take job: Job) -> Done {
   match take job {
     :try_grid(given) => {
-      var rng = random.stream(seed, given.number)
+      var rng = random.stream(seed, first_stream(wanted) + given.number)
       :tried(given.number, attempt(size, wanted, given.rival, edit rng))
     }
     :finish_draft(number, draft) => :finished(number, write_up(draft.puzzle, draft.solution))
   }
+}
+
+// Each difficulty has its own run of a seed's streams, far longer than its attempts can use, so
+// that they draw unrelated grids. Changing one of these changes that difficulty's pages.
+table first_stream(wanted: Difficulty) -> Int {
+  :medium => 0
+  :easy   => 1 << 32
+  :hard   => 2 << 32
+  :expert => 3 << 32
 }
 
 fn attempt(size: GridSize, wanted: Difficulty, rival: Rival?, edit rng: Rng) -> Outcome {

@@ -1,6 +1,6 @@
-// The files in this folder are the program as it was before it was tuned. Its bitsets have a bit
-// for each ordering, it explains every attempt, and it builds the page out of small texts. The
-// tests compare the real program with it, so don't make it faster or share more code with it.
+// The files in this folder are the program without any tuning. Its bitsets have a bit for each
+// ordering, it explains every attempt, and it builds the page out of small texts. The tests compare
+// the real program with it, so don't make it faster or share more code with it.
 import ./catalog { Catalog }
 import ../difficulty { Difficulty }
 import ./drawing

@@ -20,10 +20,12 @@ const max_attempts = 4096
 
 // Returns none if it can't find a puzzle that hard, as happens below size 4.
 pub fn set_puzzle(catalog: Catalog, wanted: Difficulty, seed: Int) -> Entry? {
+  place = [Difficulty.medium, :easy, :hard, :expert].find(wanted) else panic("it has each level")
+  first_stream = place << 32
   var shortlist = List<Entry>()
   for first in 0..max_attempts by shortlist_size {
     batch = List.filled_by(shortlist_size, i => {
-      var rng = random.stream(seed, first + i)
+      var rng = random.stream(seed, first_stream + first + i)
       attempt(catalog, wanted, edit rng)
     })
 
