@@ -90,3 +90,19 @@ test "a fortnight's stock of sizes 6 to 9 has 224 different solutions" with scen
     expect solutions.size == 4 * 14
   })
 }
+
+test "a hard or an expert page lists each step's orderings, and has 100 at most" with scenarios {
+  set_time_limit(120s)
+  arguments = each("-n 9 -d hard --seed 70", "-n 9 -d expert --seed 181")
+  with_tool(() => {
+    page = run_command(arguments).stdout
+    words = page.replace(",", "").words().map(word => "{word}")
+    for at, word in words {
+      if word == "orderings" {
+        expect words[at - 1].to_int() is some(count) and count <= 100 and words[at + 1] == "left:"
+      }
+    }
+
+    reader.check_page(page)
+  })
+}
