@@ -21,6 +21,9 @@ pub type Entry {
   claim pencil.finishes(@puzzle, @explanation, @solution)
   claim grading.is_grade(@grade, @puzzle.size, @explanation)
 
+  // Whatever the grade, a reader never has more than 100 orderings to check.
+  claim every step in @explanation { step.rests_on_at_most(100) }
+
 // Explains a puzzle whose hints were chosen to finish it, and audits the result.
 pub fn write_up(take shown: Puzzle, take solution: Grid) -> Entry {
   taken = explanation.explain(shown, solution) else panic("the hints were chosen to finish it")

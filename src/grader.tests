@@ -77,16 +77,22 @@ pub fn Grader.finishes(edit self, hints: [Hint], level: Difficulty) -> Bool {
   limit = match level {
     :easy => short
     :medium => short * short
-    :hard | :expert => 1_000_000
+    :hard | :expert => 100
   }
 
   var paper = @start(hints)
   while @settle(edit paper, limit) {
-    if paper.cells.all(row => row.all(cell => cell.count_ones() <= 1)) { return true }
+    if paper.is_full() { return true }
     if level is not :expert or not @rule_out_a_guess(edit paper, limit) { break }
   }
 
   false
+}
+
+// Says whether deductions alone can't finish a puzzle, however many orderings they work through.
+pub fn Grader.needs_guesses(edit self, hints: [Hint]) -> Bool {
+  var paper = @start(hints)
+  not (@settle(edit paper, 1_000_000) and paper.is_full())
 }
 
 fn Grader.start(edit self, hints: [Hint]) -> Paper {
@@ -151,6 +157,8 @@ fn Grader.answer(edit self, question: Question) -> Survey {
   @answers.get_or_insert_by(question, () => survey(question))
 }
 
+fn Paper.is_full(self) -> Bool { @cells.all(row => row.all(cell => cell.count_ones() <= 1)) }
+
 fn Paper.keep(edit self, line: Int, at: Int, choices: Choices) {
   (row, column) = if line < 9 { (line, at) } else { (at, line - 9) }
   if @cells[row][column] & ~choices == 0 { return }
@@ -158,7 +166,7 @@ fn Paper.keep(edit self, line: Int, at: Int, choices: Choices) {
   (@unread[row], @unread[9 + column]) = (true, true)
 }
 
-fn after_singles(size: Int, cells: [Choices; 9]) -> [Choices; 9] {
+pub fn after_singles(size: Int, cells: [Choices; 9]) -> [Choices; 9] {
   var kept = copy cells
   for height in 1..=size {
     bit = 1 << height
@@ -196,16 +204,20 @@ test "at every size, a survey is of the orderings that the model lists" (
   expect survey(question) == Survey { count: left.size, supported }
 }
 
-// Random hints hardly ever make a hard puzzle, so these start from puzzles of each difficulty.
+// Random hints hardly ever make a hard puzzle, so these start from puzzles of each difficulty. Size
+// 6 is the first at which hard's limit leaves any deduction out.
 test "it finishes the same puzzles as the model, at each level" {
   set_time_limit(120s)
-  (size, wanted, seed) = (each(4, 5), each(Difficulty.all), each(1..=4))
+  (size, wanted) = (each(4, 5, 6), each(Difficulty.all))
+  seed = if size < 6 { each(1..=4) } else { 2 }
   entry = setter.set_puzzle(size, wanted, seed) else panic("no puzzle")
   var grader = Grader(size)
   hints = entry.puzzle.hints
   for kept in [hints] + hints.map(dropped => hints.filter(hint => hint != dropped)) {
+    sample = Puzzle { size, hints: kept }
+    expect grader.needs_guesses(kept) == model.needs_guesses(sample)
     for level in Difficulty.all {
-      expect grader.finishes(kept, level) == model.finishes(Puzzle { size, hints: kept }, level)
+      expect grader.finishes(kept, level) == model.finishes(sample, level)
     }
   }
 }

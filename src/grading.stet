@@ -1,17 +1,24 @@
 // Grades an explanation by its hardest step.
 import ./difficulty { Difficulty }
 import ./puzzle { GridSize }
-import ./steps { Step }
+import ./steps { Deduction, Step }
 
 // The table of levels in README.md. It's written out again, so that a slip in the limits that the
 // solvers use can't change it too.
 pub spec fn allows(level: Difficulty, size: GridSize, step: Step) -> Bool {
-  :deduce(deduction) = step else return level is :expert
+  match step {
+    :deduce(deduction) => allows_deduction(level, size, deduction)
+    :guess(guess) => level is :expert
+      and every deduction in guess.deductions { allows_deduction(level, size, deduction) }
+  }
+}
+
+spec fn allows_deduction(level: Difficulty, size: GridSize, deduction: Deduction) -> Bool {
   :orderings(count) = deduction.reason else return true
   match level {
     :easy => count <= 1 or count <= size - 2
     :medium => count <= 1 or (size >= 4 and count <= (size - 2) * (size - 2))
-    :hard | :expert => true
+    :hard | :expert => count <= 100
   }
 }
 

@@ -112,14 +112,42 @@ pub fn finishes(puzzle: Puzzle, level: Difficulty) -> Bool {
   match level {
     :easy => finishes_within(puzzle, short)
     :medium => finishes_within(puzzle, short * short)
-    :hard => finishes_within(puzzle, 1_000_000)
-    :expert => finishes_by_guessing(puzzle)
+    :hard => finishes_within(puzzle, 100)
+    :expert => finishes_by_guessing(puzzle, 100)
   }
 }
 
-// Says whether a reader finishes the puzzle without guessing, by using each clue by itself,
-// singles, and the orderings of any line that has at most max_orderings.
-pub fn finishes_within(puzzle: Puzzle, max_orderings: Int) -> Bool {
+// Says whether deductions alone can't finish the puzzle, however many orderings they work through.
+pub fn needs_guesses(puzzle: Puzzle) -> Bool { not finishes_within(puzzle, 1_000_000) }
+
+fn finishes_within(puzzle: Puzzle, max_orderings: Int) -> Bool {
+  marks = settle_within(puzzle, after_clues(puzzle), max_orderings) else return false
+  marks.all(cell => cell.size == 1)
+}
+
+// Says whether a reader finishes the puzzle by guessing in cells that have two heights left.
+fn finishes_by_guessing(puzzle: Puzzle, max_orderings: Int) -> Bool {
+  var marks = after_clues(puzzle)
+  loop {
+    marks = settle_within(puzzle, marks, max_orderings) else return false
+    before = marks
+    for cell, choices in before {
+      if choices.size != 2 { continue }
+      for height in choices {
+        var tried = copy before
+        tried[cell] = [height]
+        if settle_within(puzzle, tried, max_orderings) is none {
+          marks[cell].retain(other => other != height)
+        }
+      }
+    }
+
+    if marks == before { return marks.all(cell => cell.size == 1) }
+  }
+}
+
+// Returns the marks that a reader has after using each clue by itself.
+fn after_clues(puzzle: Puzzle) -> Marks {
   size = puzzle.size
   var marks = starting_marks(puzzle)
   for hint in puzzle.hints {
@@ -128,34 +156,24 @@ pub fn finishes_within(puzzle: Puzzle, max_orderings: Int) -> Bool {
     keep_supported(edit marks, size, clue.line, remaining(alone, starting_marks(alone), clue.line))
   }
 
+  marks
+}
+
+// Uses singles, and the orderings of any line that has at most max_orderings, until nothing
+// changes. It returns none if a line runs out of orderings.
+fn settle_within(puzzle: Puzzle, take start: Marks, max_orderings: Int) -> Marks? {
+  size = puzzle.size
+  var marks = start
   loop {
     before = marks
     for line in all_lines(size) {
       use_singles(edit marks, List.filled_by(size, at => place(size, line, at)))
       left = remaining(puzzle, marks, line)
+      if left.is_empty() { return none }
       if left.size <= max_orderings { keep_supported(edit marks, size, line, left) }
     }
 
-    if marks == before { return marks.all(cell => cell.size == 1) }
-  }
-}
-
-// Says whether a reader finishes the puzzle by guessing in cells that have two heights left.
-pub fn finishes_by_guessing(puzzle: Puzzle) -> Bool {
-  var marks = starting_marks(puzzle)
-  loop {
-    marks = settle(puzzle, marks) else return false
-    before = marks
-    for cell, choices in before {
-      if choices.size != 2 { continue }
-      for height in choices {
-        var tried = copy before
-        tried[cell] = [height]
-        if settle(puzzle, tried) is none { marks[cell].retain(other => other != height) }
-      }
-    }
-
-    if marks == before { return marks.all(cell => cell.size == 1) }
+    if marks == before { return marks }
   }
 }
 

@@ -1,7 +1,9 @@
 // Plays the paper's reader, who has only the printed page, and checks each sentence by the model.
-import ./grader { Choices, Question, Survey }
+import ./grader { Choices, Grader, Question }
 import ./model { Marks }
 import ./puzzle { Cell, Clue, End, Hint, Line, Puzzle }
+
+const max_orderings = 100  // A reader won't work through any more.
 
 pub fn check_page(page: Str) {
   rows = page.lines()
@@ -20,6 +22,8 @@ pub fn check_page(page: Str) {
   marks = follow(sample, script)
   expect marks == solution and marks.all(cell => cell.size == 1)
   expect rows[0].starts_with("Skyline {size} by {size}, {grade_of(size, script)} (seed ")
+  var judge = Grader(size)
+  expect rows[0].contains("needs guesses") == judge.needs_guesses(sample.hints)
   expect rows.all(row => row.size <= 80 and row.bytes.all(byte => byte is ' '..='~'))
 }
 
@@ -81,6 +85,7 @@ fn follow(sample: Puzzle, script: [Text]) -> Marks {
       [row, column, height] = numbers(sentence) else panic("{sentence}")
       place = (row - 1) * sample.size + column - 1
       expect if_wrong is none and marks[place].size == 2 and marks[place].has(height)
+      expect model.all_lines(sample.size).all(other => has_no_step(sample, marks, other))
       var other = copy marks
       other[place].retain(mark => mark != height)
       (if_wrong, note) = (other, "Undo the guess, and note that r{row}c{column} isn't {height}")
@@ -96,8 +101,7 @@ fn follow(sample: Puzzle, script: [Text]) -> Marks {
     } else {
       direction: puzzle.Direction = if sentence.starts_with("Row ") { :row } else { :column }
       line = Line { direction, index: numbers(sentence)[0] - 1 }
-      cells = List.filled_by(sample.size, at => marks[model.place(sample.size, line, at)])
-      spared = check_reason(sample, line, cells, sentence)
+      spared = check_reason(sample, marks, line, sentence)
     }
   }
 
@@ -105,18 +109,37 @@ fn follow(sample: Puzzle, script: [Text]) -> Marks {
   marks
 }
 
-// Returns the heights that each cell has to keep: those that the sentence's reason doesn't rule out
-// by itself, and those that a remaining ordering supports.
-fn check_reason(sample: Puzzle, line: Line, cells: Marks, sentence: Str) -> [Choices; 9] {
-  clues = sample.hints.filter_map(hint => if hint is :clue(clue) and clue.line == line {
+fn clues_of(sample: Puzzle, line: Line) -> List<Clue> {
+  sample.hints.filter_map(hint => if hint is :clue(clue) and clue.line == line {
     some(clue)
   } else {
     none
   })
+}
 
+fn question_about(sample: Puzzle, marks: Marks, line: Line) -> Question {
   var question = Question { size: sample.size, clues: [0, 0], cells: [0; 9] }
-  for clue in clues { question.clues[Int(clue.end)] = clue.count }
-  for at, cell in cells { question.cells[at] = as_choices(cell) }
+  for clue in clues_of(sample, line) { question.clues[Int(clue.end)] = clue.count }
+  for at in 0..sample.size {
+    question.cells[at] = as_choices(marks[model.place(sample.size, line, at)])
+  }
+
+  question
+}
+
+// Says whether no deduction within the limit would cross anything out in this line.
+fn has_no_step(sample: Puzzle, marks: Marks, line: Line) -> Bool {
+  question = question_about(sample, marks, line)
+  left = grader.survey(question)
+  grader.after_singles(sample.size, question.cells) == question.cells
+    and (left.count > max_orderings or left.supported == question.cells)
+}
+
+// Returns the heights that each cell has to keep: those that the sentence's reason doesn't rule out
+// by itself, and those that a remaining ordering supports.
+fn check_reason(sample: Puzzle, marks: Marks, line: Line, sentence: Str) -> [Choices; 9] {
+  (clues, question) = (clues_of(sample, line), question_about(sample, marks, line))
+  cells = List.filled_by(sample.size, at => marks[model.place(sample.size, line, at)])
   left = grader.survey(question)
 
   quoted = quoted_clues(line, sentence)
@@ -134,7 +157,9 @@ fn check_reason(sample: Puzzle, line: Line, cells: Marks, sentence: Str) -> [Cho
       question.cells
     }
     some(fact) => {
-      expect quoted == clues and numbers(fact) == [left.count] + listed(sample, line, cells, left)
+      expect quoted == clues and left.count <= max_orderings
+      listed = model.remaining(sample, marks, line).map(towers => as_number(towers))
+      expect numbers(fact) == [left.count] + listed
       left.supported
     }
   }
@@ -177,13 +202,6 @@ fn after_only_place(question: Question, height: Int) -> [Choices; 9] {
   }
 
   spared
-}
-
-fn listed(sample: Puzzle, line: Line, cells: Marks, left: Survey) -> List<Int> {
-  if left.count > 49 { return [] }
-  var marks = model.starting_marks(sample)
-  for at, cell in cells { marks[model.place(sample.size, line, at)] = cell }
-  model.remaining(sample, marks, line).map(towers => as_number(towers))
 }
 
 fn as_choices(heights: [Int]) -> Choices { heights.sum(height => 1 << height) }

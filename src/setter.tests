@@ -8,6 +8,7 @@ fn check_against_model(entry: Entry, wanted: Difficulty) {
   expect model.solutions(sample, model.starting_marks(sample))
     == [entry.solution.flat_map(row => row.map(height => List.filled(1, Int(height))))]
   expect Difficulty.all.first_where(level => model.finishes(sample, level)) == wanted
+  expect model.needs_guesses(sample) == (wanted is :expert)
   for spare in sample.hints {
     without = Puzzle { ..sample, hints: sample.hints.filter(hint => hint != spare) }
     expect not model.finishes(without, wanted)
@@ -38,6 +39,7 @@ fn check_against_grader(entry: Entry, wanted: Difficulty) {
   hints = entry.puzzle.hints
   var judge = Grader(entry.puzzle.size)
   expect entry.grade == wanted
+  expect judge.needs_guesses(hints) == (wanted is :expert)
   for level in Difficulty.all {
     expect judge.finishes(hints, level) == (Int(level) >= Int(wanted))
   }

@@ -18,3 +18,15 @@ pub data DeadEnd { line: Line, marks: LineMarks }
 pub data Guess { cell: Cell, height: Height, deductions: List<Deduction>, dead_end: DeadEnd }
 
 pub type Step = deduce(Deduction) | guess(Guess)
+
+// Says whether the step counts no more orderings than this, and neither does any step inside it.
+pub spec fn Step.rests_on_at_most(self, limit: Int) -> Bool {
+  match self {
+    :deduce(deduction) => deduction.orderings_counted() <= limit
+    :guess(guess) => every deduction in guess.deductions { deduction.orderings_counted() <= limit }
+  }
+}
+
+spec fn Deduction.orderings_counted(self) -> Int {
+  if @reason is :orderings(count) { count } else { 0 }
+}

@@ -33,7 +33,7 @@ test "a rival only stops a puzzle that wouldn't beat it, and hides no grade that
 }
 
 // Thinning seldom leaves a large puzzle too easy, so this asks about puzzles of every level.
-test "at size 9, a puzzle is too easy just when the grader finishes it at the level below" (
+test "at size 9, a puzzle is too easy just when the grader finishes it in an easier way" (
   seed: Int,
 ) {
   var rng = random.new(seed), judge = Grader(9)
@@ -41,10 +41,10 @@ test "at size 9, a puzzle is too easy just when the grader finishes it at the le
   :kept(hints) = thin(Difficulty.all[rng.below(4)], solution, none, edit rng) else return
   all = List.filled_by(hints.size, number => u8(number))
   blank = NineSolver()
-  for (wanted, below) in [
-    (Difficulty.medium, Difficulty.easy),
-    (:hard, :medium),
-    (:expert, :hard),
+  for (wanted, is_too_easy) in [
+    (Difficulty.medium, judge.finishes(hints, :easy)),
+    (Difficulty.hard, judge.finishes(hints, :medium)),
+    (Difficulty.expert, not judge.needs_guesses(hints)),
   ] {
     memo = blank.new_memo(wanted)
     work = Thinning {
@@ -58,6 +58,6 @@ test "at size 9, a puzzle is too easy just when the grader finishes it at the le
       memo,
     }
 
-    expect work.is_too_easy_with(all) == judge.finishes(hints, below)
+    expect work.is_too_easy_with(all) == is_too_easy
   }
 }
