@@ -1,10 +1,7 @@
 # Notes
 
 ## Open questions
-- **Should there be a limit on a hard step?** Today there's none, and a step that has more than 49
-  orderings only counts them. A hard puzzle of size 9 always has such a step, typically of about 250
-  orderings and at times of over 10,000, which a reader has to take on trust. A limit, or a shorter
-  argument for such steps, would change the pages of earlier seeds.
+None.
 
 ## Rules that must always hold
 1. Every puzzle has exactly one solution, and it's the one that's printed.
@@ -12,10 +9,14 @@
 3. A deduction never removes a height that a remaining ordering supports. That's what the rule in
    SPEC.md is about: a guess may cross out a supported height once it has shown a dead end.
 4. A puzzle that's graded as needing no guesses is finished by the printed deductions alone.
-5. A puzzle has the difficulty that the editor asked for: it's no harder, and no easier.
+5. A puzzle has the difficulty that the editor asked for: it's no harder, and no easier. It says
+   "needs guesses" only if deductions alone can't finish it, however many orderings they work
+   through.
 6. A puzzle is sparse: without any one of its hints, it couldn't be solved at its difficulty.
 7. The four difficulties are unrelated, for one seed and for neighbouring seeds. They share a
    solution only by chance.
+8. No step rests on more than 100 orderings of a line, even inside a guess, and each step that
+   counts orderings lists them all.
 
 ## Other rules
 - Sizes are 1 to 9, and those below 4 need only give easy puzzles.
@@ -30,6 +31,8 @@
 - An explanation starts with each clue by itself. After that it prefers a placed height or a
   height's only place, then the line with the fewest orderings, and last the guess that reaches a
   dead end soonest.
-- A step lists its line's orderings if there are at most 49, and otherwise only counts them.
+- A guess is made only when no step within the limit is left.
+- The limit is on the orderings that a step counts. So at any size a reader may use a clue by
+  itself, and may see that a line has no ordering left.
 - The page is plain ASCII, at most 80 columns wide. A dead end's marks that don't fit in one row
   break after a `|`.

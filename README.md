@@ -37,10 +37,12 @@ levels differ in how many of one line's remaining orderings the reader has to wo
 |-|-|-|-|
 | easy | up to size − 2 (1 below size 4) | 4 | none |
 | medium | up to (size − 2)² | 16 | none |
-| hard | any number | | none |
-| expert | any number | | in a cell with two heights left, and never nested |
+| hard | up to 100 | 100 | none |
+| expert | up to 100, inside a guess too | 100 | in a cell with two heights left, and never nested |
 
 A puzzle can't be solved at a lower level than its own, or at its own without any one of its hints.
+Deductions alone can't finish an expert puzzle, however many orderings they work through. Each step
+that counts orderings lists them all.
 
 ## How it works
 src/catalog.stet ranks the orderings of a line of eight at compile time, and builds a bitset for
@@ -54,7 +56,7 @@ the results between crossing lines until nothing changes. src/board.stet then so
 in a reader's order, for the explanation, and src/audit.stet checks that without the bitsets.
 src/entry.stet lists the claims about a finished puzzle.
 
-On four cores with AVX-512, a 9 by 9 puzzle takes about 3 ms, or 7 ms for an expert one, and under
+On four cores with AVX-512, a 9 by 9 puzzle takes 3 to 5 ms, or 10 ms for an expert one, and under
 3 MB. With only AVX2 it takes about a fifth longer.
 
 ## How sure it is
@@ -74,6 +76,10 @@ no page. It's proved that a puzzle which gets past them has all of these:
   All that it crosses out for good is the height that was guessed.
 - The puzzle has the size that was asked for, and its hardest step is of the difficulty that was
   asked for, by the table above.
+- No step counts more than 100 orderings, and nor does any step inside a guess.
+
+An expert puzzle is also solved again without guesses and without the limit, and the program stops
+in the same way if that finishes it. That solver isn't proved to find every deduction.
 
 **Proved of the page.** Its first line gives that size and difficulty, and says "needs no guesses"
 just when no step is a guess. A run that sets a puzzle and exits with 0 has printed that page.
@@ -82,12 +88,14 @@ The proofs stop at the first line of the page. They cover the grids and the step
 the text that's made from them. Nor do they say that a puzzle is ever found, or passes its checks.
 
 **Only tested:**
-- That no easier explanation exists than the one that's printed, and that no hint is spare. Both are
-  tested on generated seeds at sizes 4 to 9. Up to size 6 that's against a slow model, and from size
-  6 against a quicker grader that's compared with the model. Neither calls the program's code.
+- That no easier explanation exists than the one that's printed, that an expert puzzle needs
+  guesses, and that no hint is spare. These are tested on generated seeds at sizes 4 to 9. Up to
+  size 6 that's against a slow model, and from size 6 against a quicker grader that's compared with
+  the model. Neither calls the program's code.
 - The drawn grids and the sentences, with the orderings that they list. A test reads the page as a
   reader would, at every size. It holds each removal to the reason that's printed for it, works out
-  the grade from the sentences, and has to end on the printed solution.
+  the grade from the sentences, and has to end on the printed solution. It also checks that each
+  list is complete, and that a guess comes only when no step within the limit is left.
 - That the page fits in 80 columns. That's also tested on generated steps, with any marks.
 - The bitsets and the solvers, and that their puzzles pass the checks. They're compared with the
   model, and with the plain version of the program in src/plain/.

@@ -11,6 +11,7 @@ import ./steps { DeadEnd, Deduction, Reason }
 
 pub type Board {
   pub readonly size: GridSize,
+  max_orderings: Size?,  // a line that has more is left until it has fewer
   sheet: Sheet,
   counts: [u32; 2 * max_size] = [0; 2 * max_size],  // of each line's orderings
   uncounted: u32 = 0,  // the lines that have changed since then
@@ -21,7 +22,10 @@ pub type Board {
 
 pub type Progress = deduced(Deduction) | dead_end(DeadEnd) | stuck
 
-pub fn Board.new(size: GridSize) -> Board { Board { size, sheet: Sheet(size) } }
+pub fn Board.new(size: GridSize, max_orderings: Size?) -> Board {
+  Board { size, max_orderings, sheet: Sheet(size) }
+}
+
 pub fn Board.marks(self, cell: Cell) -> Heights { @sheet.marks(cell) }
 pub fn Board.is_full(self) -> Bool { @sheet.is_full() }
 
@@ -71,6 +75,8 @@ pub simd fn Board.deduce_easiest(edit self) -> Progress {
 
   if @find_dead_end() is some(dead_end) { return :dead_end(dead_end) }
   while @shortest_unstudied() is some(slot) {
+    if @max_orderings is some(limit) and @counts[slot] > limit { break }
+
     // No ordering has the heights that go, so this line then has nothing more to give.
     @unstudied &= ~(u32(1) << slot)
     after = readings.supported(@size, @sheet.clues[slot], @sheet.lines[slot])

@@ -39,8 +39,8 @@ test "after each hint, it and the solver settle where the model does" (
   size: SmallSize,
   hints: List<Hint>,
 ) {
-  var board = Board(size), solver = SmallSolver(size), so_far = Puzzle { size, hints: [] }
-  var memo = solver.new_memo(:hard)
+  var board = Board(size, none), solver = SmallSolver(size), so_far = Puzzle { size, hints: [] }
+  var memo = solver.new_memo(none, false)
   for hint in hints.first_items(10) {
     so_far.hints.push(shrink(hint, size))
     board.add(shrink(hint, size))

@@ -28,6 +28,10 @@ pub type Entry {
 pub fn write_up(take shown: Puzzle, take solution: Grid) -> Entry {
   taken = explanation.explain(shown, solution) else panic("the hints were chosen to finish it")
   if not audit.passes(shown, solution, taken) { panic("the puzzle failed its audit") }
-  grade = grading.grade(shown.size, taken)
+  grade = grading.grade(shown.size, taken) else panic("a step has too many orderings to check")
+  if grade.allows_guesses() and not explanation.needs_guesses(shown) {
+    panic("deductions alone finish a puzzle that's said to need guesses")
+  }
+
   Entry { puzzle: shown, solution, explanation: taken, grade }
 }

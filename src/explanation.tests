@@ -54,7 +54,7 @@ test "ruling out guesses in any order finishes the same puzzles as the explanati
   for seed in seeds {
     (sample, solution) = random_puzzle(size, seed)
     var trial = SmallSolver(size), solved = SmallSolver(size)
-    var memo = trial.new_memo(:expert)
+    var memo = trial.new_memo(max_checkable, true)
     for hint in sample.hints { trial.add(hint) }
     for hint in puzzle.all_hints(solution) { solved.add(hint) }
     expect trial.settle(edit memo)

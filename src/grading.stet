@@ -32,19 +32,31 @@ pub spec fn is_grade(grade: Difficulty, size: GridSize, explanation: [Step]) -> 
     })
 }
 
-pub fn grade(size: GridSize, explanation: [Step]) -> Difficulty {
-  claim is_grade(result, size, explanation)
+// Returns none if some step is too much for any level.
+pub fn grade(size: GridSize, explanation: [Step]) -> Difficulty? {
+  claim match result {
+    some(level) => is_grade(level, size, explanation)
+    none => any step in explanation { not allows(:expert, size, step) }
+  }
 
   if explanation.all(step => is_within(:easy, size, step)) { return :easy }
   if explanation.all(step => is_within(:medium, size, step)) { return :medium }
-  if explanation.all(step => is_within(:hard, size, step)) { :hard } else { :expert }
+  if explanation.all(step => is_within(:hard, size, step)) { return :hard }
+  if explanation.all(step => is_within(:expert, size, step)) { :expert } else { none }
 }
 
 fn is_within(level: Difficulty, size: GridSize, step: Step) -> Bool {
   claim result == allows(level, size, step)
 
-  :deduce(deduction) = step else return level.allows_guesses()
+  limit = level.max_orderings(size)
+  match step {
+    :deduce(deduction) => is_short(deduction, limit)
+    :guess(guess) =>
+      level.allows_guesses() and guess.deductions.all(deduction => is_short(deduction, limit))
+  }
+}
+
+fn is_short(deduction: Deduction, limit: Size) -> Bool {
   :orderings(count) = deduction.reason else return true
-  limit = level.max_orderings(size) else return true
   count <= limit
 }

@@ -1,5 +1,4 @@
 // Puts an explanation into numbered sentences.
-import ./difficulty { Difficulty }
 import ./heights { Heights, LineMarks }
 import ./orderings { for_each_bit }
 import ./puzzle { Cell, Clue, Direction, End, GridSize, Line, Position, Puzzle, max_size }
@@ -9,9 +8,6 @@ import ./steps { DeadEnd, Deduction, Guess, Step }
 import ./tables { tabulate }
 
 const page_width = 80
-
-// A step lists its orderings if there are this few, so an easy or a medium puzzle's always do.
-const max_listed = Difficulty.medium.max_orderings(max_size) else panic("medium has a limit")
 
 // Writes each sentence into one buffer that it reuses, and then wraps it onto the page.
 type Narrator {
@@ -102,9 +98,7 @@ fn Narrator.tell_deduction(edit self, deduction: Deduction) {
 
 fn Narrator.add_orderings(edit self, deduction: Deduction, count: Size) {
   @add_showing(deduction.line)
-  @sentence.add("has {count.with_noun("ordering", "orderings")} left")
-  if count > max_listed { return }
-  @sentence.add(": ")
+  @sentence.add("has {count.with_noun("ordering", "orderings")} left: ")
   clues = @clues[sheet.slot_of(deduction.line)]
   for number, digits in readings.list(@size, clues, heights.to_bits(deduction.before)) {
     @sentence.add_int(digits)

@@ -24,6 +24,11 @@ fn random_deduction(size: GridSize, line: Line, clues: Clues, edit rng: Rng) -> 
     else => :orderings(readings.count(size, clues, heights.to_bits(before)))
   }
 
+  // No page has a step with more orderings than this, as src/entry.stet proves.
+  if reason is :orderings(count) and count > 100 {
+    return random_deduction(size, line, clues, edit rng)
+  }
+
   Deduction { line, reason, before, after: tabulate(at => before[at].within(kept[at])) }
 }
 

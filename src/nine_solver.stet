@@ -1,6 +1,5 @@
 // The solver for size 9, whose marks take a vector for each line.
 import masks
-import ./difficulty { Difficulty }
 import ./heights { Heights, LineBits, lanes }
 import ./memo { Memo }
 import ./puzzle { Cell, Hint, max_size }
@@ -17,8 +16,8 @@ pub type NineSolver {
 pub fn NineSolver.new() -> NineSolver { NineSolver { sheet: Sheet(max_size) } }
 
 pub NineSolver is Solver {
-  fn new_memo(self, level: Difficulty) -> Memo<LineBits> {
-    Memo(level.max_orderings(max_size), level.allows_guesses(), [u16(0); lanes])
+  fn new_memo(self, max_orderings: Size?, for_guesses: Bool) -> Memo<LineBits> {
+    Memo(max_orderings, for_guesses, [u16(0); lanes])
   }
 
   fn add(edit self, hint: Hint) {
@@ -165,7 +164,7 @@ simd fn NineSolver.try_guesses(edit self, edit memo: Memo<LineBits>, solution: [
     right = Heights { bits: solution[row][cell.column] }
     var trial = copy self
     trial.unstudied = trial.sheet.restrict(cell, @sheet.marks(cell).without(right))
-    if trial.settle_fully(edit memo) {
+    if trial.settle(edit memo) {
       // A guess that this one implies can't lead any further than it did.
       for other in 0..max_size {
         harmless[other] |= masks.bitmask_x16(
@@ -174,7 +173,7 @@ simd fn NineSolver.try_guesses(edit self, edit memo: Memo<LineBits>, solution: [
       }
     } else {
       @unstudied = @sheet.restrict(cell, right)
-      if not @settle_fully(edit memo) { panic("marks that fit a solution reached a dead end") }
+      if not @settle(edit memo) { panic("marks that fit a solution reached a dead end") }
       (harmless, idle) = ([0; max_size], 0)
     }
   }

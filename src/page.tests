@@ -27,24 +27,24 @@ test "and at the large sizes" {
 // One of this puzzle's dead ends quotes more marks than a row has room for.
 test "a reader can follow a page with a very long list of marks" {
   solution: Grid = [
-    [9, 3, 5, 8, 2, 7, 6, 1, 4],
-    [7, 4, 6, 3, 5, 1, 2, 8, 9],
-    [8, 2, 3, 6, 4, 9, 7, 5, 1],
-    [3, 6, 7, 4, 1, 8, 5, 9, 2],
-    [6, 5, 4, 1, 3, 2, 9, 7, 8],
-    [2, 9, 1, 5, 7, 4, 8, 3, 6],
-    [5, 1, 9, 7, 8, 6, 4, 2, 3],
-    [1, 8, 2, 9, 6, 5, 3, 4, 7],
-    [4, 7, 8, 2, 9, 3, 1, 6, 5],
+    [2, 3, 5, 4, 8, 9, 1, 6, 7],
+    [5, 4, 9, 2, 7, 3, 6, 1, 8],
+    [1, 6, 7, 3, 4, 8, 9, 2, 5],
+    [3, 1, 2, 8, 9, 4, 7, 5, 6],
+    [8, 5, 4, 6, 2, 1, 3, 7, 9],
+    [9, 8, 1, 7, 6, 5, 2, 4, 3],
+    [7, 9, 6, 1, 3, 2, 5, 8, 4],
+    [6, 2, 8, 9, 5, 7, 4, 3, 1],
+    [4, 7, 3, 5, 1, 6, 8, 9, 2],
   ]
 
   all = puzzle.all_hints(solution)
-  clues: List<Int> = [1, 2, 4, 5, 6, 8, 12, 13, 15, 17, 19, 20, 22, 23, 26, 29, 30, 31, 33, 35]
-  givens: List<Int> = [40, 56, 61, 83, 88, 101, 111]
+  clues: List<Int> = [0, 1, 2, 3, 4, 6, 7, 8, 11, 14, 15, 16, 18, 19, 21, 23, 24, 27, 31, 35]
+  givens: List<Int> = [42, 43, 58, 76, 80, 81, 92, 96, 110, 111]
   shown = Puzzle { size: 9, hints: (clues + givens).map(number => all[number]) }
   entry = write_up(shown, solution)
   page = render(entry, 0)
   reader.check_page(page)
-  expect page.contains("|123456789|1246789|\n       123456789.\n")
+  expect page.contains("|2346789|1234579|\n       1234567.\n")
   expect page.ends_with(plain_narration.narrate(Catalog(9), shown, entry.explanation))
 }

@@ -1,7 +1,6 @@
 // The solver for sizes up to 8, whose marks take a byte for each cell and so fit in one vector.
 import masks
 import ./catalog { Count, line_size }
-import ./difficulty { Difficulty }
 import ./eights { Eight, ShortSize }
 import ./heights { Heights }
 import ./memo { Memo }
@@ -32,8 +31,8 @@ pub fn SmallSolver.new(size: ShortSize) -> SmallSolver {
 }
 
 pub SmallSolver is Solver {
-  fn new_memo(self, level: Difficulty) -> Memo<Marks> {
-    Memo(level.max_orderings(@size), level.allows_guesses(), u64(0))
+  fn new_memo(self, max_orderings: Size?, for_guesses: Bool) -> Memo<Marks> {
+    Memo(max_orderings, for_guesses, u64(0))
   }
 
   fn add(edit self, hint: Hint) {
@@ -202,12 +201,12 @@ simd fn SmallSolver.try_guesses(edit self, edit memo: Memo<Marks>, solved: Cells
       trial.cells[k] ^= if u8(k) == u8(at) { solved[k] } else { 0 }
     }
 
-    if trial.settle_fully(edit memo) {
+    if trial.settle(edit memo) {
       // A guess that this one implies can't lead any further than it did.
       harmless |= masks.bitmask_x64(k => trial.cells[k] & solved[k] == 0)
     } else {
       @cells[at] = solved[at]
-      if not @settle_fully(edit memo) { panic("marks that fit a solution reached a dead end") }
+      if not @settle(edit memo) { panic("marks that fit a solution reached a dead end") }
       harmless = 0
     }
   }

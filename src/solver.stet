@@ -2,7 +2,6 @@
 //
 // A deduction that's open to a reader stays open until it's made, so their order doesn't matter. A
 // solver takes the rows that have changed, then the columns, and so on until nothing changes.
-import ./difficulty { Difficulty }
 import ./heights { Heights }
 import ./memo { Memo }
 import ./puzzle { Cell, Hint }
@@ -10,8 +9,9 @@ import ./puzzle { Cell, Hint }
 pub trait Solver: Copy + Owned {
   type Marks: Plain  // of one line
 
-  // Returns a memo that suits this solver and its copies, for a reader who works at this level.
-  new_memo(self, level: Difficulty) -> Memo<Self.Marks>
+  // Returns a memo that suits this solver and its copies, for a reader who works through at most
+  // so many orderings of a line, or through any number.
+  new_memo(self, max_orderings: Size?, for_guesses: Bool) -> Memo<Self.Marks>
 
   // A clue also removes what it rules out by itself, however many orderings its line has.
   add(edit self, hint: Hint)

@@ -30,7 +30,8 @@ fn expect_same_marks<S: Solver>(solver: S, board: Board) {
 
 fn follow_grid<S: Solver>(blank: S, size: GridSize, level: Difficulty) {
   catalog = plain_catalog.Catalog(size)
-  var rng = random.new(size), solver = copy blank, solved = copy blank, memo = blank.new_memo(level)
+  var rng = random.new(size), solver = copy blank, solved = copy blank
+  var memo = blank.new_memo(level.max_orderings(size), level.allows_guesses())
   var hints = puzzle.all_hints(squares.random_grid(size, edit rng))
   var board = Board(catalog, setter.max_orderings(level, size))
   for hint in hints { solved.add(hint) }
@@ -58,14 +59,14 @@ test "as a grid's hints are added, it gets as far as the plain version at each l
   }
 }
 
-fn follow_two_grids<S: Solver>(blank: S, size: GridSize) {
+fn follow_two_grids<S: Solver>(blank: S, size: GridSize, limit: Size?) {
   catalog = plain_catalog.Catalog(size)
-  var rng = random.new(size), memo = blank.new_memo(:hard)
+  var rng = random.new(size), memo = blank.new_memo(limit, false)
   for _ in 0..5 {
     var hints = puzzle.all_hints(squares.random_grid(size, edit rng))
     hints.append(puzzle.all_hints(squares.random_grid(size, edit rng)))
     rng.shuffle(edit hints)
-    var solver = copy blank, board = Board(catalog, catalog.ordering_count)
+    var solver = copy blank, board = Board(catalog, limit else catalog.ordering_count)
     for hint in hints {
       solver.add(hint)
       board.add(catalog, hint)
@@ -79,10 +80,11 @@ fn follow_two_grids<S: Solver>(blank: S, size: GridSize) {
 
 test "two grids' hints reach a dead end when they do in the plain version" {
   size = each(2..=9)
+  limit: Size? = each(none, 100)
   if size == 9 {
-    follow_two_grids(NineSolver(), 9)
+    follow_two_grids(NineSolver(), 9, limit)
   } else {
-    follow_two_grids(SmallSolver(size), size)
+    follow_two_grids(SmallSolver(size), size, limit)
   }
 }
 
@@ -94,6 +96,7 @@ test "two different clues at one end are a dead end" {
     nine.add(hint)
   }
 
-  var small_memo = small.new_memo(:hard), nine_memo = nine.new_memo(:hard)
+  limit: Size? = each(none, 100)
+  var small_memo = small.new_memo(limit, false), nine_memo = nine.new_memo(limit, false)
   expect not small.settle(edit small_memo) and not nine.settle(edit nine_memo)
 }

@@ -3,7 +3,7 @@ import random { Rng }
 import ./difficulty { Difficulty }
 import ./memo { Memo }
 import ./nine_solver { NineSolver }
-import ./puzzle { Grid, Hint, max_size }
+import ./puzzle { Grid, GridSize, Hint, max_size }
 import ./small_solver { SmallSolver }
 import ./solver { Solver }
 
@@ -20,6 +20,7 @@ const few_clues = 8
 
 // A hint goes by its place in `hints`.
 type Thinning<S: Solver> {
+  size: GridSize,
   wanted: Difficulty,
   rival: Rival?,
   hints: List<Hint>,
@@ -58,8 +59,19 @@ fn thin_with<S: Solver>(
 
   var solved = copy blank, start = copy blank
   for hint in hints[clue_count..] { solved.add(hint) }
-  memo = blank.new_memo(wanted)
-  var work = Thinning { wanted, rival, hints, clue_count, candidates, blank, solved, memo }
+  memo = blank.new_memo(wanted.max_orderings(solution.size), wanted.allows_guesses())
+  var work = Thinning {
+    size: solution.size,
+    wanted,
+    rival,
+    hints,
+    clue_count,
+    candidates,
+    blank,
+    solved,
+    memo,
+  }
+
   if not work.keep_needed(edit start, 0, order.size) { return :outdone }
   if work.is_too_easy_with([]) { return :too_easy }
   work.needed.sort()
@@ -110,7 +122,10 @@ fn Thinning.keep<S: Solver>(edit self, place: Size) -> Bool {
 // The explanation always takes the easiest step, and so stays within any level that finishes.
 simd fn Thinning.is_too_easy_with<S: Solver>(self, more: [u8]) -> Bool {
   level = @wanted.easier() else return false
-  var trial = copy @blank, memo = @blank.new_memo(level)
+
+  // A puzzle only needs guesses if no deductions finish it, even those that are too long to print.
+  limit = if @wanted.allows_guesses() { none } else { some(level.max_orderings(@size)) }
+  var trial = copy @blank, memo = @blank.new_memo(limit, false)
   for number in @needed { trial.add(@hints[number]) }
   for number in more { trial.add(@hints[number]) }
   trial.settle(edit memo) and trial.is_full()

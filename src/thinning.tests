@@ -46,8 +46,9 @@ test "at size 9, a puzzle is too easy just when the grader finishes it in an eas
     (Difficulty.hard, judge.finishes(hints, :medium)),
     (Difficulty.expert, not judge.needs_guesses(hints)),
   ] {
-    memo = blank.new_memo(wanted)
+    memo = blank.new_memo(wanted.max_orderings(9), wanted.allows_guesses())
     work = Thinning {
+      size: 9,
       wanted,
       rival: none,
       hints,

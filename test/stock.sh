@@ -20,14 +20,14 @@ done << END
 6 expert 614755496 124745
 7 easy 566851129 105973
 7 medium 489285783 122748
-7 hard 3725103099 134238
-7 expert 4056458210 194630
+7 hard 4014966627 144324
+7 expert 2379114933 187133
 8 easy 2745451520 138331
 8 medium 2722764204 163435
-8 hard 3914458942 176913
-8 expert 4243426786 279783
+8 hard 144256700 203225
+8 expert 3448478975 364838
 9 easy 3873530369 178886
 9 medium 1078897858 232296
-9 hard 2441983625 227684
-9 expert 2695387309 401686
+9 hard 3338606347 246587
+9 expert 2789513079 505128
 END

@@ -9,7 +9,7 @@ import ../steps { Step }
 pub fn explain(catalog: Catalog, puzzle: Puzzle) -> List<Step>? {
   require catalog.size == puzzle.size
 
-  var board = Board(catalog, catalog.ordering_count), taken = List<Step>()
+  var board = Board(catalog, 100), taken = List<Step>()
 
   // A reader sees the given towers before taking any step.
   for hint in puzzle.hints {

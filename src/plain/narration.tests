@@ -1,17 +1,12 @@
 // Puts an explanation into numbered sentences.
 import unicode/wrapping
 import ./catalog { Catalog }
-import ../difficulty { Difficulty }
 import ../heights { Heights, LineMarks }
 import ./orderings { Orderings }
-import ./setter
 import ../puzzle { Cell, Clue, Direction, End, Height, Line, Puzzle }
 import ../steps { DeadEnd, Deduction, Guess, Step }
 
 const page_width = 80
-
-// A step lists its orderings if there are this few, so an easy or a medium puzzle's always do.
-const max_listed = setter.max_orderings(Difficulty.medium, puzzle.max_size)
 
 pub fn narrate(catalog: Catalog, shown: Puzzle, explanation: [Step]) -> Text {
   var text = ""
@@ -75,7 +70,6 @@ fn describe_reason(catalog: Catalog, shown: Puzzle, deduction: Deduction) -> Tex
     :orderings(count) => {
       clues = shown.clues_of(deduction.line)
       summary = "{showing(clues)}has {count.with_noun("ordering", "orderings")} left"
-      if count > max_listed { return summary }
       "{summary}: {series(list_orderings(catalog, clues, deduction.before), "and")}"
     }
   }

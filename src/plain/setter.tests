@@ -51,6 +51,7 @@ fn attempt(catalog: Catalog, wanted: Difficulty, edit rng: Rng) -> Entry? {
   sparse = Puzzle { size: catalog.size, hints: all_hints.filter(hint => needed.has(hint)) }
   taken = explanation.explain(catalog, sparse) else panic("the hints were chosen to finish it")
   if grade(catalog.size, taken) != wanted { return none }
+  if wanted is :expert and not needs_guesses(catalog, sparse) { return none }
   Entry { puzzle: sparse, solution, explanation: taken }
 }
 
@@ -79,6 +80,12 @@ fn needed_hints(
   needed_hints(catalog, wanted, board, needed_late, early) + needed_late
 }
 
+fn needs_guesses(catalog: Catalog, sparse: Puzzle) -> Bool {
+  var board = Board(catalog, catalog.ordering_count)
+  for hint in sparse.hints { board.add(catalog, hint) }
+  board.settle(catalog) and not board.is_full()
+}
+
 fn grade(size: GridSize, explanation: [Step]) -> Difficulty {
   var longest = 0
   for step in explanation {
@@ -94,6 +101,6 @@ pub fn max_orderings(level: Difficulty, size: GridSize) -> Size {
   match level {
     :easy => max(size - 2, 1)
     :medium => max(size - 2, 1).pow(2)
-    :hard | :expert => Size.largest()
+    :hard | :expert => 100
   }
 }
