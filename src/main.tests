@@ -106,3 +106,13 @@ test "a hard or an expert page lists each step's orderings, and has 100 at most"
     reader.check_page(page)
   })
 }
+
+test "a step may rest on exactly 100 orderings" with scenarios {
+  set_time_limit(120s)
+  arguments = each("-n 7 -d expert --seed 32", "-n 8 -d hard --seed 136", "-n 9 -d hard --seed 32")
+  with_tool(() => {
+    page = run_command(arguments).stdout
+    expect page.words().list().join(" ").contains(" has 100 orderings left: ")
+    reader.check_page(page)
+  })
+}

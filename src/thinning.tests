@@ -62,3 +62,15 @@ test "at size 9, a puzzle is too easy just when the grader finishes it in an eas
     expect work.is_too_easy_with(all) == is_too_easy
   }
 }
+
+// A few attempts in a hundred are left with a puzzle that deductions above the limit would finish.
+test "an expert puzzle that's kept always needs guesses" {
+  set_time_limit(120s)
+  size = each(8, 9)
+  var judge = Grader(size)
+  for seed in 0..40 {
+    var rng = random.new(seed)
+    :kept(hints) = thin(:expert, squares.random_grid(size, edit rng), none, edit rng) else continue
+    expect judge.needs_guesses(hints)
+  }
+}
