@@ -36,6 +36,8 @@ expect_exit 0 --size 9 --difficulty expert --seed 3
 cmp first out
 
 expect_exit 1 --size 3 --difficulty expert
+expect_exit 1 --size 3 --difficulty hard --seed 1
+[ ! -s out ] && grep -q found err || fail "size 3: it should only say that it found no puzzle"
 expect_exit 2 --size 10
 
 code=0

@@ -31,3 +31,18 @@ done << END
 9 hard 3338606347 246587
 9 expert 2789513079 505128
 END
+
+# Some single pages that the owner has on record.
+while read -r sum bytes arguments; do
+  "$PROGRAM" $arguments > page
+  if [ "$(cksum < page)" != "$sum $bytes" ]; then
+    echo "the page for $arguments has changed"
+    exit 1
+  fi
+done << END
+4189910250 2322 --size 4 --difficulty medium --seed 1
+4001859245 4074 --seed 7
+350035454 5699 --size 6 --difficulty medium --seed 20270109
+2624632340 17281 --size 9 --difficulty medium --seed 4
+282196972 443 --size 1 --difficulty easy --seed 4
+END
