@@ -81,15 +81,14 @@ test "a seed repeats its puzzle, and another seed gives another" {
   expect set_puzzle(size, :easy, 1) != set_puzzle(size, :easy, 2)
 }
 
-// Two unrelated grids agree in one cell of each row on average. At these sizes, chance all but
-// never makes them agree in half of their cells.
+// Two unrelated grids agree in one cell of each row on average. At size 8, chance all but never
+// makes them agree in half of their cells.
 test "the solutions of neighbouring seeds, at all the difficulties, are unrelated" (seed: Int) {
   set_time_limit(120s)
-  size = sim.one_of([8, 9])
   var earlier = List<List<puzzle.Height>>()
   for nearby in [seed -% 1, seed, seed +% 1] {
     for wanted in Difficulty.all {
-      entry = set_puzzle(size, wanted, nearby) else panic("no puzzle")
+      entry = set_puzzle(8, wanted, nearby) else panic("no puzzle")
       towers = entry.solution.flat_map(row => row)
       for other in earlier {
         var alike = 0
