@@ -1,10 +1,11 @@
 # Notes
 
 ## Open questions
-None.
+- May `--from` or `--to` be before the year 2000? The ticket gives one rule for dates, in its part on
+  the plan. I applied it to the options too, so `--from 1999-12-31` is a bad date and exits with 2.
 
 ## Rules that must always hold
-1. Every puzzle has exactly one solution, and it's the one that's printed.
+1. Every puzzle has exactly one solution, and it's the one that's printed for it.
 2. Each edge clue equals the count of towers that are visible in that solution.
 3. A deduction never removes a height that a remaining ordering supports. That's what the rule in
    SPEC.md is about: a guess may cross out a supported height once it has shown a dead end.
@@ -17,6 +18,10 @@ None.
    solution only by chance.
 8. No step rests on more than 100 orderings of a line, even inside a guess, and each step that
    counts orderings lists them all.
+9. No puzzle comes twice in a plan, even turned or mirrored, except as its gap allows.
+10. The solution under a puzzle is the previous issue's, and never gives that puzzle away: it isn't
+    that puzzle's solution, even turned or mirrored.
+11. Extending the plan, or choosing another range, never changes an issue.
 
 ## Other rules
 - Sizes are 1 to 9, and those below 4 need only give easy puzzles.
@@ -36,3 +41,8 @@ None.
   itself, and may see that a line has no ordering left.
 - The page is plain ASCII, at most 80 columns wide. A dead end's marks that don't fit in one row
   break after a `|`.
+- A plan may start with a byte order mark, and its comments needn't be UTF-8.
+- A comment takes a whole line, so one after an issue or a gap makes that line wrong.
+- A plan's numbers are digits alone. They may have leading zeros, but no sign.
+- A size that's too small for its difficulty isn't a wrong line. Its seeds give no puzzle.
+- A range with no issue in it exits with 2, even if an earlier issue couldn't be set.
