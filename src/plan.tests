@@ -1,0 +1,68 @@
+fn slot(date: Str, size: GridSize, difficulty: Difficulty) -> Slot {
+  Slot { date: parse_date(date) else panic("a bad date"), size, difficulty }
+}
+
+test "comments, blank lines, tabs and Windows line ends are accepted" {
+  plan = parse(
+    "\u{feff}# Week 2\r\n\tgap  180 \r\n2027-01-11 4 easy\r\n \t\r\n"
+      + "  #gap 2\n  2027-01-12\t5  hard "
+  )
+  expect plan.gap == 180
+  expect plan.slots == [slot("2027-01-11", 4, :easy), slot("2027-01-12", 5, :hard)]
+}
+
+test "the ends of each range are accepted" {
+  plan = parse("2000-01-01 1 expert\n2000-02-29 09 medium\n9999-12-31 9 easy\n")
+  expect plan.gap is none and plan.slots.map(slot => slot.size) == [1, 9, 9]
+  expect parse("gap 1").gap == 1 and parse("gap 9999").gap == 9999
+  expect parse("").slots.is_empty()
+}
+
+test "a wrong line is named, counting every line" {
+  (line, problem) = each(
+    ("2027-01-11 4", Problem.bad_fields),
+    ("2027-01-11 4 easy # Monday", :bad_fields),
+    ("2027-01-11\u{c}4 easy", :bad_fields),
+    ("2027-01-11\r4 easy", :bad_fields),
+    ("2027-01-11\u{a0}4 easy", :bad_fields),
+    ("Gap 3", :bad_fields),
+    ("1999-12-31 4 easy", :bad_date),
+    ("2027-02-29 4 easy", :bad_date),
+    ("2100-02-29 4 easy", :bad_date),
+    ("2027-1-11 4 easy", :bad_date),
+    ("20270111 4 easy", :bad_date),
+    ("2027-01-11 0 easy", :bad_size),
+    ("2027-01-11 10 easy", :bad_size),
+    ("2027-01-11 +4 easy", :bad_size),
+    ("2027-01-11 18446744073709551620 easy", :bad_size),
+    ("2027-01-11 4 Easy", :bad_difficulty),
+    ("gap", :bad_gap),
+    ("gap 0", :bad_gap),
+    ("gap 10000", :bad_gap),
+    ("gap -1", :bad_gap),
+    ("gap 3 days", :bad_gap),
+  )
+
+  expect parse("# Week 2\n\n{line}\nalso wrong\n") fails WrongLine { number: 3, problem }
+}
+
+test "each date is later than the one before" {
+  date = each("2027-01-12", "2027-01-11", "2026-12-31")
+  expect parse("2027-01-10 4 easy\n2027-01-12 4 easy\n{date} 5 hard") fails WrongLine {
+    number: 3,
+    problem: :out_of_order,
+  }
+}
+
+test "a gap comes once, before any issue" {
+  first = each("gap 3", "2027-01-11 4 easy")
+  expect parse("{first}\ngap 3") fails WrongLine { number: 2, problem: :misplaced_gap }
+}
+
+test "a plan reads back as it was written" (gap: Gap?, slots: List<Slot>) {
+  var rising = slots.sorted_by(slot => slot.date)
+  rising.dedup_by(slot => slot.date)
+  var text = if gap is some(days) { "gap {days}\n" } else { "" }
+  for slot in rising { text.add("{slot.date} {slot.size} {slot.difficulty}\n") }
+  expect parse(text) == Plan { gap, slots: rising }
+}
