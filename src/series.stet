@@ -1,0 +1,109 @@
+// Sets a plan's issues one after another, and passes over the seeds that would spoil one.
+import time
+import ./entry { Entry }
+import ./layout { Layout, are_same, of_puzzle, of_solution }
+import ./plan { Gap, IssueDate, Slot }
+import ./puzzle { Grid, Puzzle }
+import ./setter
+
+const seeds_per_issue = 100
+
+// What later issues need to know of an earlier one.
+pub data BackIssue { date: IssueDate, puzzle: Puzzle, solution: Grid }
+
+pub type Issue {
+  pub readonly date: IssueDate,
+  pub readonly seed: Int,
+  pub readonly entry: Entry,
+  pub readonly previous: BackIssue?,
+}
+  // The solution that goes under the puzzle doesn't give it away.
+  claim if @previous is some(before) {
+    not are_same(of_solution(@entry.solution), of_solution(before.solution))
+  }
+
+pub type Series {
+  pub readonly gap: Gap?,
+  pub readonly issues: List<BackIssue> = [],
+  last_printed: Map<Layout, IssueDate> = Map(),
+}
+  claim every issue in @issues { @issues.last() is some(last) and issue.date <= last.date }
+
+  // No puzzle comes twice, except as the gap allows.
+  claim every later in 0..@issues.size {
+    every earlier in 0..later {
+      not repeats(@gap, @issues[earlier], @issues[later].date, @issues[later].puzzle)
+    }
+  }
+
+  // The map has each puzzle's latest date, and nothing else.
+  claim every issue in @issues {
+    @last_printed.get(of_puzzle(issue.puzzle)) is some(date) and issue.date <= date
+  }
+  claim every shown, date in @last_printed {
+    any issue in @issues { of_puzzle(issue.puzzle) == shown and issue.date == date }
+  }
+
+pub data OutOfSeeds { date: IssueDate }
+
+spec fn repeats(gap: Gap?, earlier: BackIssue, date: IssueDate, shown: Puzzle) -> Bool {
+  are_same(of_puzzle(shown), of_puzzle(earlier.puzzle))
+    and not (gap is some(days) and time.days_between(earlier.date, date) >= days)
+}
+
+pub fn Series.new(gap: Gap?) -> Series { Series { gap } }
+
+// Takes the first seed that isn't passed over.
+pub fn Series.set_next(edit self, slot: Slot) -> Issue {
+  require if @issues.last() is some(last) { last.date < slot.date }
+
+  // An issue is what its slot asks for, follows the one before, and changes none that came before.
+  claim if succeeds {
+    result.date == slot.date
+      and result.entry.puzzle.size == slot.size
+      and result.entry.grade == slot.difficulty
+      and result.previous == (old @issues).last()
+      and @issues == old @issues + [back_issue(slot.date, result.entry)]
+  }
+
+  claim @gap == old @gap
+
+  for seed in first_seed(slot.date)..first_seed(slot.date) + seeds_per_issue {
+    entry = setter.set_puzzle(slot.size, slot.difficulty, seed) else continue
+    if @is_repeat(slot.date, entry.puzzle) or @would_give_away(entry.solution) { continue }
+    previous = copy @issues.last()
+    @issues.push(back_issue(slot.date, entry))
+    @last_printed[of_puzzle(entry.puzzle)] = slot.date
+    return Issue { date: slot.date, seed, entry, previous }
+  }
+
+  fail OutOfSeeds { date: slot.date }
+}
+
+fn back_issue(date: IssueDate, entry: Entry) -> BackIssue {
+  BackIssue { date, puzzle: entry.puzzle, solution: entry.solution }
+}
+
+// Returns the date's eight digits, followed by 00.
+fn first_seed(date: IssueDate) -> Int {
+  ((date.year * 100 + date.month) * 100 + date.day) * seeds_per_issue
+}
+
+fn Series.is_repeat(self, date: IssueDate, shown: Puzzle) -> Bool {
+  claim result == any earlier in @issues { repeats(@gap, earlier, date, shown) }
+
+  of_puzzle(shown).images().any(image => {
+    last = @last_printed.get(image) else return false
+    days = @gap else return true
+    time.days_between(last, date) < days
+  })
+}
+
+fn Series.would_give_away(self, solution: Grid) -> Bool {
+  claim result
+    == (@issues.last() is some(previous)
+      and are_same(of_solution(solution), of_solution(previous.solution)))
+
+  previous = @issues.last() else return false
+  of_solution(solution).images().has(of_solution(previous.solution))
+}
