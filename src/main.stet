@@ -1,47 +1,79 @@
 // skyline [--size N] [--difficulty LEVEL] [--seed N]
+// skyline --plan FILE
 //
-// Sets a tower-height puzzle, and prints it with its solution and an explanation.
+// Sets a tower-height puzzle, and prints it with its solution and an explanation. With a plan, it
+// sets a run of dated issues.
 import cli
 import io
 import ./difficulty { Difficulty }
+import ./issues
 import ./page
+import ./plan
 import ./puzzle { GridSize }
+import ./series
 import ./setter
 
 const fresh_seeds = 1_000_000_000  // These are short enough to copy by hand.
 
 // Sets a tower-height puzzle, and prints it with its solution and an explanation.
 data Options {
-  size: GridSize = 5,                // towers on each side
-  difficulty: Difficulty = :medium,  // only expert needs guesses
-  seed: Int?,                        // repeats an earlier puzzle
+  size: GridSize?,          // towers on each side, 5 by default
+  difficulty: Difficulty?,  // medium by default, and only expert needs guesses
+  seed: Int?,               // repeats an earlier puzzle
+  plan: cli.File?,          // sets a run of issues, from lines such as 2027-01-11 4 easy
 }
+  where plan is none or (size is none and difficulty is none and seed is none),
+    "--plan can't be used with --size, --difficulty or --seed"
 
 Options is cli.Cli { size as "-n --size", difficulty as "-d --difficulty" }
 
 fn main() -> u8 {
-  // The page is for a puzzle of the size and the difficulty that the editor asked for.
+  // A single page is for a puzzle of the size and the difficulty that the editor asked for.
   claim before page.render(entry, _) {
     any cli.read<Options>(_, _, _, _, _) returned options {
-      entry.puzzle.size == options.size and entry.grade == options.difficulty
+      options.plan is not none
+        or (entry.puzzle.size == (options.size else 5)
+          and entry.grade == (options.difficulty else :medium))
     }
   }
 
-  // A run that sets a puzzle and exits with 0 has printed that page, and nothing else.
+  // A run that sets a single puzzle and exits with 0 has printed that page, and nothing else.
   claim if result == 0 {
     setter.set_puzzle never called
+      or any cli.read<Options>(_, _, _, _, _) returned options { options.plan is not none }
       or any page.render(_, _) returned rendered { io.printed() == rendered }
   }
 
   options = cli.read<Options>("skyline") catch e { return cli.report(e) }
-  (size, wanted) = (options.size, options.difficulty)
+  if options.plan is some(file) { return print_plan(file.path()) }
+
+  (size, wanted) = (options.size else 5, options.difficulty else :medium)
   seed = options.seed else Random.below(fresh_seeds)
   entry = setter.set_puzzle(size, wanted, seed) else return io.report(
     1,
     "skyline: found no {wanted} puzzle of size {size}, so try a larger size",
   )
 
-  text = page.render(entry, seed)
+  print(page.render(entry, seed))
+}
+
+fn print_plan(file: Path) -> u8 {
+  text = issues.render(plan.parse(io.read(file).utf8_lossy())) catch e {
+    return match e {
+      io.Error(reason) => io.report(2, "skyline: {reason}")
+      plan.WrongLine(line) => io.report(2, "skyline: line {line.number}: {line.problem.message}")
+      issues.NoIssues(_) => io.report(2, "skyline: the plan has no issue to print")
+      series.OutOfSeeds(issue) => io.report(
+        1,
+        "skyline: found no new puzzle for {issue.date}, so try a larger size or a shorter gap",
+      )
+    }
+  }
+
+  print(text)
+}
+
+fn print(text: Str) -> u8 {
   io.with_stdout(add => add(text)) catch e {
     return io.report(3, "skyline: the output is incomplete: {e}")
   }

@@ -1,6 +1,6 @@
 // These tests run the real main on a simulated machine.
 import sim
-import server/scenarios { CommandResult, run_command }
+import server/scenarios { CommandResult, run_command, write_file }
 import ./reader
 
 type MiddleSize = Int where 4 <= it <= 6
@@ -114,5 +114,60 @@ test "a step may rest on exactly 100 orderings" with scenarios {
     page = run_command(arguments).stdout
     expect page.words().list().join(" ").contains(" has 100 orderings left: ")
     reader.check_page(page)
+  })
+}
+
+fn run_plan(text: [u8], options: Str = "") -> CommandResult {
+  write_file("plan.txt", text)
+  run_command("--plan plan.txt {options}")
+}
+
+fn printed(golden: [u8]) -> CommandResult { CommandResult { stdout: golden.utf8_lossy() } }
+
+const three_issues: [u8] = embed "golden/three_issues.txt"
+const giveaway: [u8] = embed "golden/giveaway.txt"
+
+test "each issue has its puzzle, and the solution for the one before" with scenarios {
+  with_tool(() => {
+    expect run_plan(
+      "# Week 2\r\n2027-01-11 4 easy\r\n\r\n  2027-01-12\t5  hard \r\n2027-01-15 6 expert"
+    ) == printed(three_issues)
+    expect run_plan("gap 1\n2027-01-29 4 easy\n2027-01-30 4 medium\n") == printed(giveaway)
+  })
+}
+
+test "the first issue that runs out of seeds is reported, and none is printed" with scenarios {
+  with_tool(() => {
+    expect run_plan("2027-01-11 1 easy\n2027-01-12 4 easy\n2027-01-13 1 easy\n2027-01-14 3 hard\n")
+      == CommandResult {
+        exit_code: 1,
+        stderr: "skyline: found no new puzzle for 2027-01-13, so try a larger size or a shorter gap\n",
+      }
+  })
+}
+
+fn is_refused(result: CommandResult, reason: Str) -> Bool {
+  result.exit_code == 2 and result.stdout == "" and result.stderr.contains(reason)
+}
+
+test "a plan that's missing, empty or wrong is refused before any issue is set" with scenarios {
+  with_tool(() => {
+    expect is_refused(run_command("--plan missing.txt"), "missing.txt")
+    expect is_refused(run_plan("gap 3\n# Nothing yet\n"), "no issue")
+    expect is_refused(run_plan("2027-01-11 1 hard\n\n2027-01-12 4\n"), "line 3:")
+  })
+}
+
+test "bytes that aren't UTF-8 are only wrong outside a comment" with scenarios {
+  with_tool(() => {
+    expect run_plan(concat(["# F", [0xe9], "vrier\n2027-02-01 4 easy"])).exit_code == 0
+    expect is_refused(run_plan(concat(["\n2027-02-01 4 easy", [0xe9]])), "line 2:")
+  })
+}
+
+test "a plan can't be used with a single page's options, even at their defaults" with scenarios {
+  option = each("--size 5", "-n 4", "--difficulty medium", "--seed 0")
+  with_tool(() => {
+    expect is_refused(run_plan("2027-01-11 5 medium\n", option), "--plan")
   })
 }
