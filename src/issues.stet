@@ -1,20 +1,38 @@
 // Lays out a plan's run of issues.
 import ./page
-import ./plan { Plan }
+import ./plan { IssueDate, Plan }
 import ./series { Issue, Series }
+
+// The dates to print, with both ends included.
+pub data Range { from: IssueDate?, to: IssueDate? }
 
 pub type NoIssues {}
 
-pub fn render(wanted: Plan) -> Text {
-  if wanted.slots.is_empty() { fail NoIssues {} }
+// The issues before the range are set too, since those in it depend on them.
+pub fn render(wanted: Plan, range: Range, with_answers: Bool) -> Text {
+  if not wanted.slots.any(slot => range.has(slot.date)) { fail NoIssues {} }
 
   var so_far = Series(wanted.gap), text = ""
-  for slot in wanted.slots { text.add(render_issue(so_far.set_next(slot))) }
+  for slot in wanted.slots {
+    if range.ends_before(slot.date) { break }
+    issue = so_far.set_next(slot)
+    if range.has(slot.date) { text.add(render_issue(issue, with_answers)) }
+  }
+
   text
 }
 
-fn render_issue(issue: Issue) -> Text {
-  var text = "== {issue.date} ==\n" + page.puzzle_part(issue.entry, issue.seed)
+fn Range.has(self, date: IssueDate) -> Bool {
+  not (@from is some(first) and date < first) and not @ends_before(date)
+}
+
+fn Range.ends_before(self, date: IssueDate) -> Bool { @to is some(last) and last < date }
+
+fn render_issue(issue: Issue, with_answers: Bool) -> Text {
+  dateline = "== {issue.date} ==\n"
+  if with_answers { return "{dateline}{page.render(issue.entry, issue.seed)}\n" }
+
+  var text = dateline + page.puzzle_part(issue.entry, issue.seed)
   if issue.previous is some(previous) {
     text.add("Solution for {previous.date}\n")
     text.add(page.solution_part(previous.puzzle, previous.solution))

@@ -1,14 +1,14 @@
 // skyline [--size N] [--difficulty LEVEL] [--seed N]
-// skyline --plan FILE
+// skyline --plan FILE [--from DATE] [--to DATE] [--answers]
 //
 // Sets a tower-height puzzle, and prints it with its solution and an explanation. With a plan, it
 // sets a run of dated issues.
 import cli
 import io
 import ./difficulty { Difficulty }
-import ./issues
+import ./issues { Range }
 import ./page
-import ./plan
+import ./plan { IssueDate }
 import ./puzzle { GridSize }
 import ./series
 import ./setter
@@ -21,11 +21,18 @@ data Options {
   difficulty: Difficulty?,  // medium by default, and only expert needs guesses
   seed: Int?,               // repeats an earlier puzzle
   plan: cli.File?,          // sets a run of issues, from lines such as 2027-01-11 4 easy
+  from: IssueDate?,         // prints no issue before this date
+  to: IssueDate?,           // prints no issue after this date
+  answers: Bool,            // prints each issue's own solution and explanation
 }
   where plan is none or (size is none and difficulty is none and seed is none),
-    "--plan can't be used with --size, --difficulty or --seed"
+    "--plan can't be used with --size, --difficulty or --seed",
+    plan is not none or (from is none and to is none and not answers),
+    "--from, --to and --answers need --plan"
 
-Options is cli.Cli { size as "-n --size", difficulty as "-d --difficulty" }
+Options is cli.Cli {
+  size as "-n --size", difficulty as "-d --difficulty", from as "--from DATE", to as "--to DATE"
+}
 
 fn main() -> u8 {
   // A single page is for a puzzle of the size and the difficulty that the editor asked for.
@@ -45,7 +52,9 @@ fn main() -> u8 {
   }
 
   options = cli.read<Options>("skyline") catch e { return cli.report(e) }
-  if options.plan is some(file) { return print_plan(file.path()) }
+  if options.plan is some(file) {
+    return print_plan(file.path(), Range { from: options.from, to: options.to }, options.answers)
+  }
 
   (size, wanted) = (options.size else 5, options.difficulty else :medium)
   seed = options.seed else Random.below(fresh_seeds)
@@ -57,8 +66,8 @@ fn main() -> u8 {
   print(page.render(entry, seed))
 }
 
-fn print_plan(file: Path) -> u8 {
-  text = issues.render(plan.parse(io.read(file).utf8_lossy())) catch e {
+fn print_plan(file: Path, range: Range, with_answers: Bool) -> u8 {
+  text = issues.render(plan.parse(io.read(file).utf8_lossy()), range, with_answers) catch e {
     return match e {
       io.Error(reason) => io.report(2, "skyline: {reason}")
       plan.WrongLine(line) => io.report(2, "skyline: line {line.number}: {line.problem.message}")
