@@ -1,8 +1,11 @@
 // Compares puzzles and solutions, counting a turn or a mirror of one as the same.
-import ./puzzle { Grid, GridSize, Hint, Puzzle }
+import ./puzzle { Grid, GridSize, Hint, Puzzle, max_size }
 
-// A square of numbers, a row at a time.
-pub data Layout { rows: List<List<Int>> } where every row in rows { row.size == rows.size }
+const max_side = max_size + 2
+type Side = Int where 1 <= it <= max_side
+
+// A square of digits, a row at a time. A blank is 0, and so is all that's outside the square.
+pub type Layout { side: Side, rows: [[u8; max_side]; max_side] }
 
 // Each of a square's eight turns and mirrors reverses its rows, its columns, both or neither, and
 // then may swap the rows with the columns.
@@ -12,22 +15,20 @@ pub spec fn are_same(one: Layout, other: Layout) -> Bool {
   any symmetry: Symmetry { one.moved(symmetry) == other }
 }
 
-// Has the given towers, in a border of clues so that those move with the grid. A blank is 0.
+// Has the given towers, in a border of clues so that those move with the grid.
 pub fn of_puzzle(shown: Puzzle) -> Layout {
-  side = shown.size + 2
-  Layout {
-    rows: List.filled_by(side, row => List.filled_by(side, column => {
-      shown.hints.first_where(hint => place(shown.size, hint) == (row, column)).map(number) else 0
-    })),
+  var rows = [[u8(0); max_side]; max_side]
+  for hint in shown.hints {
+    (row, column) = place(shown.size, hint)
+    rows[row][column] = digit(hint)
   }
+
+  Layout { side: shown.size + 2, rows }
 }
 
 // Has the towers alone.
 pub fn of_solution(solution: Grid) -> Layout {
-  side = solution.size
-  Layout {
-    rows: List.filled_by(side, row => List.filled_by(side, column => solution[row][column])),
-  }
+  filled_by(solution.size, (row, column) => u8(solution[row][column]))
 }
 
 // Returns all the layouts that are the same as this one.
@@ -42,15 +43,21 @@ pub fn Layout.images(self) -> List<Layout> {
 }
 
 fn Layout.moved(self, symmetry: Symmetry) -> Layout {
-  side = @rows.size
-  Layout {
-    rows: List.filled_by(side, row => List.filled_by(side, column => {
-      (down, across) = if symmetry.swaps { (column, row) } else { (row, column) }
-      from_row = if symmetry.reverses_rows { side - 1 - down } else { down }
-      from_column = if symmetry.reverses_columns { side - 1 - across } else { across }
-      @rows[from_row][from_column]
-    })),
+  filled_by(@side, (row, column) => {
+    (down, across) = if symmetry.swaps { (column, row) } else { (row, column) }
+    from_row = if symmetry.reverses_rows { @side - 1 - down } else { down }
+    from_column = if symmetry.reverses_columns { @side - 1 - across } else { across }
+    @rows[from_row][from_column]
+  })
+}
+
+inline fn filled_by(side: Side, digit_at: fn(Int, Int) -> u8) -> Layout {
+  var rows = [[u8(0); max_side]; max_side]
+  for row in 0..side {
+    for column in 0..side { rows[row][column] = digit_at(row, column) }
   }
+
+  Layout { side, rows }
 }
 
 // Returns a hint's row and column. Those of the clues are 0 and size + 1.
@@ -64,9 +71,9 @@ fn place(size: GridSize, hint: Hint) -> (Int, Int) {
   }
 }
 
-fn number(hint: Hint) -> Int {
+fn digit(hint: Hint) -> u8 {
   match hint {
-    :given(_, height) => height
-    :clue(clue) => clue.count
+    :given(_, height) => u8(height)
+    :clue(clue) => u8(clue.count)
   }
 }

@@ -2,9 +2,13 @@ import random
 import ./puzzle { Cell, Clue, Line, all_hints }
 import ./squares
 
+fn Layout.text(self) -> Text {
+  @rows[..@side].map(row => row[..@side].map(digit => "{digit}").join("")).join("/")
+}
+
 test "a square has eight turns and mirrors" {
   images = of_solution([[1, 2], [3, 4]]).images()
-  expect images.map(image => image.rows.map(row => "{row[0]}{row[1]}").join("/")).sorted()
+  expect images.map(image => image.text()).sorted()
     == ["12/34", "13/24", "21/43", "24/13", "31/42", "34/12", "42/31", "43/21"]
 }
 
@@ -17,8 +21,8 @@ test "a puzzle's clues go around its given towers, in whatever order they're lis
     :given(Cell { row: 2, column: 1 }, 3),
   ]
 
-  expect of_puzzle(Puzzle { size: 3, hints: each(hints, hints.reversed()) }).rows
-    == [[0, 0, 0, 1, 0], [3, 0, 0, 0, 0], [0, 0, 0, 0, 2], [0, 0, 3, 0, 0], [0, 2, 0, 0, 0]]
+  expect of_puzzle(Puzzle { size: 3, hints: each(hints, hints.reversed()) }).text()
+    == "00010/30000/00002/00300/02000"
 }
 
 test "puzzles of two sizes differ, even with the same hints" {
@@ -34,7 +38,8 @@ test "the clues move to where they're true of the moved towers" (
 ) {
   var rng = random.new(seed)
   solution = squares.random_grid(size, edit rng)
-  moved: Grid = of_solution(solution).moved(symmetry).rows.map(row => row.map(tower => tower))
+  towers = of_solution(solution).moved(symmetry).rows
+  moved: Grid = towers[..size].map(row => row[..size].map(tower => Int(tower)))
   expect of_puzzle(Puzzle { size, hints: all_hints(solution) }).moved(symmetry)
     == of_puzzle(Puzzle { size, hints: all_hints(moved) })
 }

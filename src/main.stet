@@ -67,6 +67,13 @@ fn main() -> u8 {
 }
 
 fn print_plan(file: Path, range: Range, with_answers: Bool) -> u8 {
+  // It prints all of the issues and nothing else, or it fails before it has printed any.
+  claim if result == 0 {
+    any issues.render(_, _, _) returned rendered { io.printed() == rendered }
+  }
+
+  claim if result == 1 or result == 2 { io.printed() == "" }
+
   text = issues.render(plan.parse(io.read(file).utf8_lossy()), range, with_answers) catch e {
     return match e {
       io.Error(reason) => io.report(2, "skyline: {reason}")

@@ -18,9 +18,7 @@ pub type Issue {
   pub readonly previous: BackIssue?,
 }
   // The solution that goes under the puzzle doesn't give it away.
-  claim if @previous is some(before) {
-    not are_same(of_solution(@entry.solution), of_solution(before.solution))
-  }
+  claim not gives_away(@previous, @entry.solution)
 
 pub type Series {
   pub readonly gap: Gap?,
@@ -51,9 +49,12 @@ spec fn repeats(gap: Gap?, earlier: BackIssue, date: IssueDate, shown: Puzzle) -
     and not (gap is some(days) and time.days_between(earlier.date, date) >= days)
 }
 
+spec fn gives_away(previous: BackIssue?, solution: Grid) -> Bool {
+  previous is some(issue) and are_same(of_solution(solution), of_solution(issue.solution))
+}
+
 pub fn Series.new(gap: Gap?) -> Series { Series { gap } }
 
-// Takes the first seed that isn't passed over.
 pub fn Series.set_next(edit self, slot: Slot) -> Issue {
   require if @issues.last() is some(last) { last.date < slot.date }
 
@@ -68,16 +69,31 @@ pub fn Series.set_next(edit self, slot: Slot) -> Issue {
 
   claim @gap == old @gap
 
-  for seed in first_seed(slot.date)..first_seed(slot.date) + seeds_per_issue {
-    entry = setter.set_puzzle(slot.size, slot.difficulty, seed) else continue
-    if @is_repeat(slot.date, entry.puzzle) or @would_give_away(entry.solution) { continue }
-    previous = copy @issues.last()
-    @issues.push(back_issue(slot.date, entry))
-    @last_printed[of_puzzle(entry.puzzle)] = slot.date
-    return Issue { date: slot.date, seed, entry, previous }
+  (seed, entry) = @choose(slot) else fail OutOfSeeds { date: slot.date }
+  previous = copy @issues.last()
+  @issues.push(back_issue(slot.date, entry))
+  @last_printed[of_puzzle(entry.puzzle)] = slot.date
+  Issue { date: slot.date, seed, entry, previous }
+}
+
+// Returns the first seed that isn't passed over, and its puzzle.
+fn Series.choose(self, slot: Slot) -> (Int, Entry)? {
+  claim if result is some((_, entry)) {
+    entry.puzzle.size == slot.size
+      and entry.grade == slot.difficulty
+      and (every earlier in @issues { not repeats(@gap, earlier, slot.date, entry.puzzle) })
+      and not gives_away(@issues.last(), entry.solution)
   }
 
-  fail OutOfSeeds { date: slot.date }
+  first = first_seed(slot.date)
+  for seed in first..first + seeds_per_issue {
+    entry = setter.set_puzzle(slot.size, slot.difficulty, seed) else continue
+    if not @is_repeat(slot.date, entry.puzzle) and not @would_give_away(entry.solution) {
+      return (seed, entry)
+    }
+  }
+
+  none
 }
 
 fn back_issue(date: IssueDate, entry: Entry) -> BackIssue {
@@ -92,17 +108,24 @@ fn first_seed(date: IssueDate) -> Int {
 fn Series.is_repeat(self, date: IssueDate, shown: Puzzle) -> Bool {
   claim result == any earlier in @issues { repeats(@gap, earlier, date, shown) }
 
-  of_puzzle(shown).images().any(image => {
-    last = @last_printed.get(image) else return false
-    days = @gap else return true
-    time.days_between(last, date) < days
-  })
+  images = of_puzzle(shown).images()
+  prove every earlier in @issues {
+    if repeats(@gap, earlier, date, shown) {
+      images.has(of_puzzle(earlier.puzzle)) and @is_recent(of_puzzle(earlier.puzzle), date)
+    }
+  }
+
+  images.any(image => @is_recent(image, date))
+}
+
+fn Series.is_recent(self, shown: Layout, date: IssueDate) -> Bool {
+  last = @last_printed.get(shown) else return false
+  days = @gap else return true
+  time.days_between(last, date) < days
 }
 
 fn Series.would_give_away(self, solution: Grid) -> Bool {
-  claim result
-    == (@issues.last() is some(previous)
-      and are_same(of_solution(solution), of_solution(previous.solution)))
+  claim result == gives_away(@issues.last(), solution)
 
   previous = @issues.last() else return false
   of_solution(solution).images().has(of_solution(previous.solution))
