@@ -1,0 +1,49 @@
+#!/bin/sh
+# Runs the built program, $PROGRAM, on a plan for ten years of weekdays. Its issues take the sizes
+# in $1 and the difficulties in $2 in turn. The defaults are quick even in a development build.
+set -eu
+
+fail() {
+  echo "$*"
+  exit 1
+}
+
+# 2027-01-01 is a Friday.
+awk -v size_list="${1:-5 5 5 5 6}" -v level_list="${2:-easy medium}" 'BEGIN {
+  split("31 28 31 30 31 30 31 31 30 31 30 31", days)
+  size_count = split(size_list, sizes)
+  level_count = split(level_list, levels)
+  weekday = 4
+  for (year = 2027; year < 2037; year++)
+    for (month = 1; month <= 12; month++)
+      for (day = 1; day <= days[month] + (month == 2 && year % 4 == 0); day++) {
+        if (weekday < 5) {
+          printf "%d-%02d-%02d ", year, month, day
+          print sizes[1 + count % size_count], levels[1 + count % level_count]
+          count++
+        }
+        weekday = (weekday + 1) % 7
+      }
+}' > plan.txt
+
+"$PROGRAM" --plan plan.txt > whole
+cut -d ' ' -f 1 plan.txt > dates
+[ "$(wc -l < dates)" -eq 2609 ] || fail "the plan isn't ten years of weekdays"
+sed -n 's/^== \(.*\) ==$/\1/p' whole | cmp - dates
+sed '$d' dates > all_but_last
+sed -n 's/^Solution for //p' whole | cmp - all_but_last
+
+# A shorter plan and a range give the same issues, though the attempts run on several cores.
+grep '^2027' plan.txt > year.txt
+"$PROGRAM" --plan year.txt > parts
+"$PROGRAM" --plan plan.txt --from 2028-01-01 --to 2028-12-31 >> parts
+sed '/^== 2029/,$d' whole | cmp - parts
+
+code=0
+"$PROGRAM" --plan year.txt > /dev/full 2> err || code=$?
+[ "$code" = 3 ] || fail "a full disk: expected exit code 3, but got $code: $(cat err)"
+
+# The answers are more than a pipe holds.
+{ "$PROGRAM" --plan plan.txt --to 2029-12-31 --answers 2> err || echo $? > code; } |
+  head -n 1 > /dev/null
+[ "$(cat code)" = 141 ] && [ ! -s err ] || fail "a closed pipe should end it quietly with 141"
