@@ -29,6 +29,39 @@ Here's part of what the command above prints:
 It exits with 1 if it finds no puzzle that hard (sizes below 4 only give easy ones), with 2 for a
 wrong option, and with 3 if the page can't be written. A closed pipe ends it quietly with 141.
 
+## A run of issues
+`--plan FILE` sets a puzzle for each issue of the paper, from a file that you keep and extend:
+
+    gap 180
+    # Week 2
+    2027-01-11 4 easy
+    2027-01-12 5 hard
+
+Each issue has a date (YYYY-MM-DD, from the year 2000, and later than the one before), a size and a
+difficulty. Blank lines and lines that start with `#` are ignored. No puzzle comes twice, even turned
+or mirrored. The optional `gap N` (1 to 9999, before any issue) lets one come again after N days.
+
+    tmp/skyline --plan plan.txt --from 2027-01-12 --to 2027-01-15
+
+An issue prints its date, its puzzle and the previous issue's solution. With `--answers` it prints
+its date and its whole page instead. `--from` and `--to` are optional, and include their dates. They
+never change an issue, since the earlier ones are still set.
+
+An issue tries 100 seeds in order, from its date followed by 00, such as 2027011100. It passes over
+a seed that gives no puzzle, a repeat, or the previous issue's solution, even turned or mirrored.
+
+- **Size 4 soon runs out.** With one every weekday and no gap, the hard puzzles last a few weeks and
+  the medium ones under two months. Use a larger size or a shorter gap.
+- **Editing an old line can change later issues,** even those that have been printed. So can adding
+  or removing one, or changing the gap. Only add lines at the end.
+
+It exits with 1 if an issue runs out of seeds. It exits with 2 for a wrong line, a file that can't
+be read, no issue to print, or `--plan` with `--size`, `--difficulty` or `--seed`. Those print
+nothing on standard output.
+
+Ten years of weekdays take about 4 s on four cores with a mix of sizes 5 to 9, and about 20 s if
+every issue is an expert one of size 9, or a hard one of size 4.
+
 ## Difficulty
 At every level a reader uses each clue by itself, and the rule that a line has each height once. The
 levels differ in how many of one line's remaining orderings the reader has to work through.
@@ -56,6 +89,9 @@ the results between crossing lines until nothing changes. src/board.stet then so
 in a reader's order, for the explanation, and src/audit.stet checks that without the bitsets.
 src/entry.stet lists the claims about a finished puzzle.
 
+src/plan.stet reads a plan, src/series.stet chooses each issue's seed, src/layout.stet turns and
+mirrors the grids that it compares, and src/issues.stet lays out the run.
+
 On four cores with AVX-512, a 9 by 9 puzzle takes 3 to 5 ms, or 10 ms for an expert one, and under
 3 MB. With only AVX2 it takes about a fifth longer.
 
@@ -82,7 +118,17 @@ An expert puzzle is also solved again without guesses and without the limit, and
 in the same way if that finishes it. That solver isn't proved to find every deduction.
 
 **Proved of the page.** Its first line gives that size and difficulty, and says "needs no guesses"
-just when no step is a guess. A run that sets a puzzle and exits with 0 has printed that page.
+just when no step is a guess. A run that sets a single puzzle and exits with 0 has printed that page.
+
+**Proved of a plan.** Each issue's puzzle has passed the checks above, at the size and difficulty of
+its line. As each issue is set:
+- Its puzzle isn't a turn or a mirror of an earlier one, or a copy, unless the gap has gone by.
+- The solution that's kept to go under it is the previous issue's, and isn't its own, even turned or
+  mirrored.
+- The earlier issues stay as they were.
+
+The first two compare grids as src/layout.stet lays them out and turns them, which is only tested. A
+plan that exits with 1 or 2 has printed nothing on standard output.
 
 The proofs stop at the first line of the page. They cover the grids and the steps as data, and not
 the text that's made from them. Nor do they say that a puzzle is ever found, or passes its checks.
@@ -96,6 +142,10 @@ the text that's made from them. Nor do they say that a puzzle is ever found, or 
   reader would, at every size. It holds each removal to the reason that's printed for it, works out
   the grade from the sentences, and has to end on the printed solution. It also checks that each
   list is complete, and that a guess comes only when no step within the limit is left.
+- Reading a plan, taking the first seed that will do, choosing the range, and the text of the issues.
+  Runs are compared with a slow model that cuts up single pages and turns their drawn grids.
+- That extending a plan, or choosing another range, never changes an issue. test/plan.sh also tries
+  that on ten years of weekdays, and slow/plan.sh at the large sizes.
 - That the page fits in 80 columns. That's also tested on generated steps, with any marks.
 - The bitsets and the solvers, and that their puzzles pass the checks. They're compared with the
   model, and with the plain version of the program in src/plain/.
