@@ -1,8 +1,10 @@
 # Notes
 
 ## Open questions
-- May `--from` or `--to` be before the year 2000? The ticket gives one rule for dates, in its part on
-  the plan. I applied it to the options too, so `--from 1999-12-31` is a bad date and exits with 2.
+- May a named seed repeat an earlier puzzle, or have the previous issue's solution? The ticket says
+  that the issue has that seed's puzzle, and doesn't mention rules 9 and 10. I kept those rules, so
+  such a plan exits with 1, and the message gives the date, the seed and the reason. Another seed
+  would break rule 12, and changing the earlier issue would break rule 11.
 
 ## Rules that must always hold
 1. Every puzzle has exactly one solution, and it's the one that's printed for it.
@@ -22,6 +24,7 @@
 10. The solution under a puzzle is the previous issue's, and never gives that puzzle away: it isn't
     that puzzle's solution, even turned or mirrored.
 11. Extending the plan, or choosing another range, never changes an issue.
+12. When an issue that names a seed is printed, its puzzle is the one on that seed's single page.
 
 ## Other rules
 - Sizes are 1 to 9, and those below 4 need only give easy puzzles.
@@ -46,3 +49,6 @@
 - A plan's numbers are digits alone. They may have leading zeros, but no sign.
 - A size that's too small for its difficulty isn't a wrong line. Its seeds give no puzzle.
 - A range with no issue in it exits with 2, even if an earlier issue couldn't be set.
+- A `--from` or `--to` before the year 2000 is a bad date, and exits with 2.
+- A named seed that can't be used stops the run even if its issue is before `--from`. One after
+  `--to` only has its form checked.
