@@ -1,7 +1,7 @@
 // Compares a run of issues with a slow model, which cuts up single pages as the editor did by hand.
 import time
 import ./plan { Gap, Slot }
-import ./series { OutOfSeeds }
+import ./series { OutOfSeeds, RefusedSeed }
 import ./setter
 
 data Cutting { date: IssueDate, whole: Text, puzzle: Text, solution: Text }
@@ -99,11 +99,12 @@ fn plan_of(gap: Gap?, start: IssueDate, lines: [(FewDays, Kind)]) -> Plan {
   plan.parse(text) catch _ { panic("a wrong line") }
 }
 
-fn outcome(run: fn() -> Text fails NoIssues | OutOfSeeds) -> Text {
+fn outcome(run: fn() -> Text fails NoIssues | OutOfSeeds | RefusedSeed) -> Text {
   run() catch e {
     match e {
       NoIssues(_) => "no issues"
       OutOfSeeds(issue) => "out of seeds on {issue.date}"
+      RefusedSeed(issue) => "seed {issue.seed} refused on {issue.date}: {issue.flaw}"
     }
   }
 }

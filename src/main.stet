@@ -83,6 +83,8 @@ fn print_plan(file: Path, range: Range, with_answers: Bool) -> u8 {
         1,
         "skyline: found no new puzzle for {issue.date}, so try a larger size or a shorter gap",
       )
+      series.RefusedSeed(issue) =>
+        io.report(1, "skyline: seed {issue.seed} for {issue.date} {issue.flaw.message}")
     }
   }
 

@@ -8,8 +8,10 @@ pub type IssueDate = time.Date where it.year >= 2000, "has to be in the year 200
 // A puzzle may come again after this many days.
 pub type Gap = Int where 1 <= it <= 9999
 
+pub type NamedSeed = Int where it >= 0
+
 // What the editor wants for one issue.
-pub data Slot { date: IssueDate, size: GridSize, difficulty: Difficulty }
+pub data Slot { date: IssueDate, size: GridSize, difficulty: Difficulty, seed: NamedSeed? }
 
 pub type Plan { pub readonly gap: Gap? = none, pub readonly slots: List<Slot> = [] }
   claim every at in 1..@slots.size { @slots[at - 1].date < @slots[at].date }
@@ -19,6 +21,7 @@ pub table Problem | message: LogLine {
   bad_date        | "the date has to be a real one, as YYYY-MM-DD, from the year 2000"
   bad_size        | "the size has to be 1 to 9"
   bad_difficulty  | "the difficulty has to be easy, medium, hard or expert"
+  bad_seed        | "only a seed from 0 to 9223372036854775807 may follow the difficulty"
   out_of_order    | "the date has to be later than the one before"
   bad_gap         | "expected gap and a number of days from 1 to 9999"
   misplaced_gap   | "the gap may only come once, before any issue"
@@ -48,11 +51,12 @@ fn Plan.add_line(edit self, fields: [Str]) {
     return
   }
 
-  [date, size, difficulty] = fields else fail Problem.bad_fields
+  [date, size, difficulty, ..] = fields else fail Problem.bad_fields
   slot = Slot {
     date: parse_date(date) else fail Problem.bad_date,
     size: parse_size(size) else fail Problem.bad_size,
     difficulty: Difficulty.from_name(difficulty) else fail Problem.bad_difficulty,
+    seed: if fields.size > 3 { parse_seed(fields[3..]) else fail Problem.bad_seed } else { none },
   }
 
   if @slots.last() is some(last) and slot.date <= last.date { fail Problem.out_of_order }
@@ -62,6 +66,11 @@ fn Plan.add_line(edit self, fields: [Str]) {
 fn parse_gap(fields: [Str]) -> Gap? {
   [days] = fields else return none
   Gap.of(try days.parse_digits(10))
+}
+
+fn parse_seed(fields: [Str]) -> NamedSeed? {
+  [digits] = fields else return none
+  NamedSeed.of(try digits.parse_digits(10))
 }
 
 fn parse_date(field: Str) -> IssueDate? { IssueDate.of(try time.Date.parse(field)) }

@@ -1,5 +1,5 @@
 fn slot(date: Str, size: GridSize, difficulty: Difficulty) -> Slot {
-  Slot { date: parse_date(date) else panic("a bad date"), size, difficulty }
+  Slot { date: parse_date(date) else panic("a bad date"), size, difficulty, seed: none }
 }
 
 test "comments, blank lines, tabs and Windows line ends are accepted" {
@@ -18,10 +18,22 @@ test "the ends of each range are accepted" {
   expect parse("").slots.is_empty()
 }
 
+test "a line may name a seed, with any number of leading zeros" {
+  (field, seed) = each(
+    ("0", 0),
+    ("007", 7),
+    ("9223372036854775807", Int.max_value()),
+    ("00000000000000000000009223372036854775807", Int.max_value()),
+  )
+
+  plan = parse("2027-01-11 4 easy\n2027-01-12 5 hard\t{field} \r\n2027-01-13 4 easy")
+  expect plan.slots.map(slot => slot.seed) == [none, NamedSeed(seed), none]
+}
+
 test "a wrong line is named, counting every line" {
   (line, problem) = each(
     ("2027-01-11 4", Problem.bad_fields),
-    ("2027-01-11 4 easy # Monday", :bad_fields),
+    ("2027-01-11 4 easy # Monday", :bad_seed),
     ("2027-01-11\u{c}4 easy", :bad_fields),
     ("2027-01-11\r4 easy", :bad_fields),
     ("2027-01-11\u{a0}4 easy", :bad_fields),
@@ -36,6 +48,17 @@ test "a wrong line is named, counting every line" {
     ("2027-01-11 +4 easy", :bad_size),
     ("2027-01-11 18446744073709551620 easy", :bad_size),
     ("2027-01-11 4 Easy", :bad_difficulty),
+    ("2027-01-11 4 easy -5", :bad_seed),
+    ("2027-01-11 4 easy -0", :bad_seed),
+    ("2027-01-11 4 easy +5", :bad_seed),
+    ("2027-01-11 4 easy 4_711", :bad_seed),
+    ("2027-01-11 4 easy 0x10", :bad_seed),
+    ("2027-01-11 4 easy \u{ff15}", :bad_seed),
+    ("2027-01-11 4 easy #5", :bad_seed),
+    ("2027-01-11 4 easy 9223372036854775808", :bad_seed),
+    ("2027-01-11 4 easy 18446744073709551620", :bad_seed),
+    ("2027-01-11 4 easy 1 2", :bad_seed),
+    ("2027-01-11 4 easy 1 # Monday", :bad_seed),
     ("gap", :bad_gap),
     ("gap 0", :bad_gap),
     ("gap 10000", :bad_gap),
@@ -63,6 +86,10 @@ test "a plan reads back as it was written" (gap: Gap?, slots: List<Slot>) {
   var rising = slots.sorted_by(slot => slot.date)
   rising.dedup_by(slot => slot.date)
   var text = if gap is some(days) { "gap {days}\n" } else { "" }
-  for slot in rising { text.add("{slot.date} {slot.size} {slot.difficulty}\n") }
+  for slot in rising {
+    seed = if slot.seed is some(named) { " {named}" } else { "" }
+    text.add("{slot.date} {slot.size} {slot.difficulty}{seed}\n")
+  }
+
   expect parse(text) == Plan { gap, slots: rising }
 }

@@ -44,6 +44,15 @@ pub type Series {
 
 pub data OutOfSeeds { date: IssueDate }
 
+// Why a seed won't do for an issue.
+pub table Flaw | message: LogLine {
+  no_puzzle    | "gives no puzzle of that size and difficulty"
+  repeat       | "gives an earlier issue's puzzle, counting turns and mirrors"
+  giveaway     | "gives the previous issue's solution, counting turns and mirrors"
+}
+
+pub data RefusedSeed { date: IssueDate, seed: Int, flaw: Flaw }
+
 spec fn repeats(gap: Gap?, earlier: BackIssue, date: IssueDate, shown: Puzzle) -> Bool {
   are_same(of_puzzle(shown), of_puzzle(earlier.puzzle))
     and not (gap is some(days) and time.days_between(earlier.date, date) >= days)
@@ -69,31 +78,42 @@ pub fn Series.set_next(edit self, slot: Slot) -> Issue {
 
   claim @gap == old @gap
 
-  (seed, entry) = @choose(slot) else fail OutOfSeeds { date: slot.date }
+  (seed, entry) = @choose(slot)
   previous = copy @issues.last()
   @issues.push(back_issue(slot.date, entry))
   @last_printed[of_puzzle(entry.puzzle)] = slot.date
   Issue { date: slot.date, seed, entry, previous }
 }
 
-// Returns the first seed that isn't passed over, and its puzzle.
-fn Series.choose(self, slot: Slot) -> (Int, Entry)? {
-  claim if result is some((_, entry)) {
+// Returns the seed that the slot names, or else the first that isn't passed over, and its puzzle.
+fn Series.choose(self, slot: Slot) -> (Int, Entry) {
+  claim if succeeds {
+    entry = result.1
     entry.puzzle.size == slot.size
       and entry.grade == slot.difficulty
       and (every earlier in @issues { not repeats(@gap, earlier, slot.date, entry.puzzle) })
       and not gives_away(@issues.last(), entry.solution)
   }
 
-  first = first_seed(slot.date)
-  for seed in first..first + seeds_per_issue {
-    entry = setter.set_puzzle(slot.size, slot.difficulty, seed) else continue
-    if not @is_repeat(slot.date, entry.puzzle) and not @would_give_away(entry.solution) {
-      return (seed, entry)
-    }
+  if slot.seed is some(seed) {
+    entry = @try_seed(slot, seed) catch flaw { fail RefusedSeed { date: slot.date, seed, flaw } }
+    return (seed, entry)
   }
 
-  none
+  first = first_seed(slot.date)
+  for seed in first..first + seeds_per_issue {
+    entry = @try_seed(slot, seed) catch _ { continue }
+    return (seed, entry)
+  }
+
+  fail OutOfSeeds { date: slot.date }
+}
+
+fn Series.try_seed(self, slot: Slot, seed: Int) -> Entry {
+  entry = setter.set_puzzle(slot.size, slot.difficulty, seed) else fail Flaw.no_puzzle
+  if @is_repeat(slot.date, entry.puzzle) { fail Flaw.repeat }
+  if @would_give_away(entry.solution) { fail Flaw.giveaway }
+  entry
 }
 
 fn back_issue(date: IssueDate, entry: Entry) -> BackIssue {

@@ -41,3 +41,31 @@ test "an issue whose seeds give no puzzle fails" {
   set_time_limit(120s)
   expect seeds_for("2027-01-11 1 medium") fails OutOfSeeds { .. }
 }
+
+test "an issue takes the seed that it names, and others pass over its puzzle and its solution" {
+  expect seeds_for("2027-01-01 4 hard 2027011200\n2027-01-13 5 easy 0\n2027-01-14 4 hard")
+    == [2027011200, 0, 2027011401]
+  expect seeds_for("2027-01-01 4 easy 2027012900\n2027-01-30 4 medium") == [2027012900, 2027013001]
+}
+
+test "a named seed that gives no puzzle is refused" {
+  expect seeds_for("2027-01-12 3 hard 12") fails RefusedSeed { seed: 12, flaw: :no_puzzle, .. }
+}
+
+test "a named seed that repeats a puzzle is refused, until the gap has gone by" {
+  (first, seed) = (each("", "2027011200"), each(2027011200, 2027011400))
+  text = "2027-01-12 4 hard {first}\n2027-01-13 5 easy\n2027-01-14 4 hard {seed}"
+  expect seeds_for("{each("", "gap 3")}\n{text}") fails RefusedSeed { seed, flaw: :repeat, .. }
+  expect seeds_for("gap 2\n{text}") == [2027011200, 2027011300, seed]
+}
+
+test "a named seed with the previous issue's solution is refused, whatever the gap" {
+  expect seeds_for("gap 1\n2027-01-29 4 easy\n2030-01-30 4 medium 2027013000") fails RefusedSeed {
+    seed: 2027013000,
+    flaw: :giveaway,
+    ..,
+  }
+
+  expect seeds_for("2027-01-29 4 easy\n2027-01-30 5 easy\n2027-01-31 4 medium 2027013000")[2]
+    == 2027013000
+}
