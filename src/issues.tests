@@ -1,7 +1,7 @@
 // Compares a run of issues with a slow model, which cuts up single pages as the editor did by hand.
 import time
 import ./plan { Gap, Slot }
-import ./series { OutOfSeeds, RefusedSeed }
+import ./series { Flaw, OutOfSeeds, RefusedSeed }
 import ./setter
 
 data Cutting { date: IssueDate, whole: Text, puzzle: Text, solution: Text }
@@ -42,16 +42,26 @@ fn next_cutting(gap: Gap?, earlier: [Cutting], slot: Slot) -> Cutting {
   counted = earlier
     .filter(issue => not (gap is some(days) and time.days_between(issue.date, slot.date) >= days))
     .map(issue => read_square(issue.puzzle))
+  if slot.seed is some(seed) {
+    cutting = cut_up(slot, seed) else fail RefusedSeed { date: slot.date, seed, flaw: :no_puzzle }
+    flaw = find_flaw(cutting, counted, earlier) else return cutting
+    fail RefusedSeed { date: slot.date, seed, flaw }
+  }
+
   for suffix in 0..=99 {
     seed = "{slot.date}{suffix.zero_pad(2)}".replace("-", "").to_int() else panic("not a seed")
     cutting = cut_up(slot, seed) else continue
-    (square, towers) = (read_square(cutting.puzzle), read_towers(cutting.solution))
-    if counted.any(other => look_alike(square, other)) { continue }
-    if earlier.last() is some(last) and look_alike(towers, read_towers(last.solution)) { continue }
-    return cutting
+    if find_flaw(cutting, counted, earlier) is none { return cutting }
   }
 
   fail OutOfSeeds { date: slot.date }
+}
+
+fn find_flaw(cutting: Cutting, counted: [Square], earlier: [Cutting]) -> Flaw? {
+  (square, towers) = (read_square(cutting.puzzle), read_towers(cutting.solution))
+  if counted.any(other => look_alike(square, other)) { return :repeat }
+  last = try earlier.last()
+  if look_alike(towers, read_towers(last.solution)) { :giveaway } else { none }
 }
 
 fn pasted_up(wanted: Plan, range: Range, with_answers: Bool) -> Text {
@@ -72,14 +82,17 @@ fn pasted_up(wanted: Plan, range: Range, with_answers: Bool) -> Text {
   text
 }
 
-// The small sizes have so few puzzles that their seeds are often passed over, or run out.
-table Kind | fields: Str {
-  one      | "1 easy"
-  two      | "2 easy"
-  three    | "3 easy"
-  four     | "4 easy"
-  harder   | "4 medium"
-  five     | "5 hard"
+// The small sizes have so few puzzles that their seeds are often passed over, refused or run out.
+table Kind    | fields: Str {
+  one         | "1 easy"
+  two         | "2 easy"
+  three       | "3 easy"
+  four        | "4 easy"
+  harder      | "4 medium"
+  five        | "5 hard"
+  named_three | "3 easy 1"
+  named_four  | "4 medium 7"
+  named_five  | "5 hard 4711"
 }
 
 type FewDays = Int where 1 <= it <= 6
@@ -142,6 +155,21 @@ test "and so is a long plan whose seeds are often passed over" {
   expect text.lines().count(line => line.contains("(seed") and not line.ends_with("00)")) >= 5
 }
 
+test "and so is a plan that names a seed among issues that are much like it" {
+  set_time_limit(120s)
+  var outcomes = ""
+  for seed in 0..12 {
+    wanted = plan.parse(
+      "gap 3\n2028-02-22 3 easy\n2028-02-23 3 easy\n2028-02-24 3 easy {seed}\n2028-02-25 3 easy"
+    )
+    text = outcome(() => render(wanted, everything, false))
+    expect text == outcome(() => pasted_up(wanted, everything, false))
+    outcomes.add(text)
+  }
+
+  expect [": repeat", ": giveaway", "== 2028-02-25 =="].all(sign => outcomes.contains(sign))
+}
+
 test "extending a plan, or choosing another range, never changes an issue" (
   gap: FewDays?,
   lines: Lines,
@@ -153,7 +181,16 @@ test "extending a plan, or choosing another range, never changes an issue" (
   for at, slot in whole.slots {
     shorter = plan_of(whole.gap, leap_week, lines[..at + 1])
     so_far.add(render(whole, Range { from: slot.date, to: slot.date }, with_answers) catch _ {
-      expect render(shorter, everything, with_answers) fails OutOfSeeds { date: slot.date }
+      if slot.seed is some(seed) {
+        expect render(shorter, everything, with_answers) fails RefusedSeed {
+          date: slot.date,
+          seed,
+          ..,
+        }
+      } else {
+        expect render(shorter, everything, with_answers) fails OutOfSeeds { date: slot.date }
+      }
+
       return
     })
 

@@ -39,6 +39,11 @@ grep '^2027' plan.txt > year.txt
 "$PROGRAM" --plan plan.txt --from 2028-01-01 --to 2028-12-31 >> parts
 sed '/^== 2029/,$d' whole | cmp - parts
 
+# Naming the seed that every other issue took changes nothing.
+sed -n 's/^Skyline .*(seed \(.*\))$/\1/p' whole | paste -d ' ' plan.txt - |
+  awk 'NR % 2 { print $1, $2, $3; next } { print }' > named.txt
+"$PROGRAM" --plan named.txt --to 2028-12-31 | cmp - parts
+
 code=0
 "$PROGRAM" --plan year.txt > /dev/full 2> err || code=$?
 [ "$code" = 3 ] || fail "a full disk: expected exit code 3, but got $code: $(cat err)"
