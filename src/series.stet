@@ -78,6 +78,26 @@ pub fn Series.set_next(edit self, slot: Slot) -> Issue {
 
   claim @gap == old @gap
 
+  // Its puzzle is the one that its seed sets, and that's the seed that the slot names, if any.
+  claim if succeeds {
+    any setter.set_puzzle(size, wanted, seed) returned made {
+      (size, wanted, seed) == (slot.size, slot.difficulty, result.seed) and made == result.entry
+    }
+  }
+
+  claim if succeeds and slot.seed is some(named) { result.seed == named }
+
+  // A named seed is only refused if it gives no puzzle, a repeat or a giveaway.
+  claim if fails and slot.seed is some(named) {
+    any setter.set_puzzle(size, wanted, seed) returned made {
+      (size, wanted, seed) == (slot.size, slot.difficulty, named)
+        and if made is some(entry) {
+          (any earlier in old @issues { repeats(@gap, earlier, slot.date, entry.puzzle) })
+            or gives_away((old @issues).last(), entry.solution)
+        }
+    }
+  }
+
   (seed, entry) = @choose(slot)
   previous = copy @issues.last()
   @issues.push(back_issue(slot.date, entry))
