@@ -35,11 +35,12 @@ wrong option, and with 3 if the page can't be written. A closed pipe ends it qui
     gap 180
     # Week 2
     2027-01-11 4 easy
-    2027-01-12 5 hard
+    2027-01-12 5 hard 4711
 
-Each issue has a date (YYYY-MM-DD, from the year 2000, and later than the one before), a size and a
-difficulty. Blank lines and lines that start with `#` are ignored. No puzzle comes twice, even turned
-or mirrored. The optional `gap N` (1 to 9999, before any issue) lets one come again after N days.
+Each issue has a date (YYYY-MM-DD, from the year 2000, and later than the one before), a size, a
+difficulty and an optional seed. Blank lines and lines that start with `#` are ignored. No puzzle
+comes twice, even turned or mirrored. The optional `gap N` (1 to 9999, before any issue) lets one
+come again after N days.
 
     tmp/skyline --plan plan.txt --from 2027-01-12 --to 2027-01-15
 
@@ -47,17 +48,24 @@ An issue prints its date, its puzzle and the previous issue's solution. With `--
 its date and its whole page instead. `--from` and `--to` are optional, and include their dates. They
 never change an issue, since the earlier ones are still set.
 
-An issue tries 100 seeds in order, from its date followed by 00, such as 2027011100. It passes over
-a seed that gives no puzzle, a repeat, or the previous issue's solution, even turned or mirrored.
+An issue with no seed tries 100 in order, from its date followed by 00, such as 2027011100. It
+passes over a seed that gives no puzzle, a repeat, or the previous issue's solution, even turned or
+mirrored.
+
+To keep a puzzle that you found on a single page, name the seed from its heading. So 2027-01-12
+above has the puzzle that `--size 5 --difficulty hard --seed 4711` sets. A seed is digits alone, from
+0 to 9223372036854775807. A named seed is never swapped for another: if it would have been passed
+over, the plan is refused, and the message gives the date, the seed and the reason. Earlier issues
+don't make way for it, so name another seed, or move it to another date.
 
 - **Size 4 soon runs out.** With one every weekday and no gap, the hard puzzles last a few weeks and
   the medium ones under two months. Use a larger size or a shorter gap.
 - **Editing an old line can change later issues,** even those that have been printed. So can adding
   or removing one, or changing the gap. Only add lines at the end.
 
-It exits with 1 if an issue runs out of seeds. It exits with 2 for a wrong line, a file that can't
-be read, no issue to print, or `--plan` with `--size`, `--difficulty` or `--seed`. Those print
-nothing on standard output.
+It exits with 1 if an issue runs out of seeds, or its named seed is refused. It exits with 2 for a
+wrong line, a file that can't be read, no issue to print, or `--plan` with `--size`, `--difficulty`
+or `--seed`. Those print nothing on standard output.
 
 Ten years of weekdays take about 4 s on four cores with a mix of sizes 5 to 9, and about 20 s if
 every issue is an expert one of size 9, or a hard one of size 4.
@@ -125,9 +133,11 @@ its line. As each issue is set:
 - Its puzzle isn't a turn or a mirror of an earlier one, or a copy, unless the gap has gone by.
 - The solution that's kept to go under it is the previous issue's, and isn't its own, even turned or
   mirrored.
+- A named seed is only refused if it gives no puzzle, or would break one of those two rules.
+- Its puzzle is the one that the setter gave for its seed, which is the named one if there is one.
 - The earlier issues stay as they were.
 
-The first two compare grids as src/layout.stet lays them out and turns them, which is only tested. A
+The first three compare grids as src/layout.stet lays them out and turns them, which is only tested. A
 plan that exits with 1 or 2 has printed nothing on standard output.
 
 The proofs stop at the first line of the page. They cover the grids and the steps as data, and not
@@ -144,6 +154,7 @@ the text that's made from them. Nor do they say that a puzzle is ever found, or 
   list is complete, and that a guess comes only when no step within the limit is left.
 - Reading a plan, taking the first seed that will do, choosing the range, and the text of the issues.
   Runs are compared with a slow model that cuts up single pages and turns their drawn grids.
+- That an issue which names a seed prints the same puzzle as that seed's single page.
 - That extending a plan, or choosing another range, never changes an issue. test/plan.sh also tries
   that on ten years of weekdays, and slow/plan.sh at the large sizes.
 - That the page fits in 80 columns. That's also tested on generated steps, with any marks.
