@@ -53,10 +53,10 @@ passes over a seed that gives no puzzle, a repeat, or the previous issue's solut
 mirrored.
 
 To keep a puzzle that you found on a single page, name the seed from its heading. So 2027-01-12
-above has the puzzle that `--size 5 --difficulty hard --seed 4711` sets. A seed is digits alone, from
-0 to 9223372036854775807. A named seed is never swapped for another: if it would have been passed
-over, the plan is refused, and the message gives the date, the seed and the reason. Earlier issues
-don't make way for it, so name another seed, or move it to another date.
+above has the puzzle that `--size 5 --difficulty hard --seed 4711` sets. A seed is digits alone,
+from 0 to 9223372036854775807. A named seed is never swapped for another: if it would have been
+passed over, the plan is refused, and the message gives the date, the seed and the reason. Earlier
+issues don't make way for it, so name another seed, or move it to another date.
 
 - **Size 4 soon runs out.** With one every weekday and no gap, the hard puzzles last a few weeks and
   the medium ones under two months. Use a larger size or a shorter gap.
