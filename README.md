@@ -120,28 +120,31 @@ no page. It's proved that a puzzle which gets past them has all of these:
   All that it crosses out for good is the height that was guessed.
 - The puzzle has the size that was asked for, and its hardest step is of the difficulty that was
   asked for, by the table above.
-- No step counts more than 100 orderings, and nor does any step inside a guess.
+- No step counts more than 100 orderings, and nor does any step inside a guess. The limit doesn't
+  cover using a clue by itself, or seeing that a guess has left a line with no ordering.
 
 An expert puzzle is also solved again without guesses and without the limit, and the program stops
 in the same way if that finishes it. That solver isn't proved to find every deduction.
 
-**Proved of the page.** Its first line gives that size and difficulty, and says "needs no guesses"
-just when no step is a guess. A run that sets a single puzzle and exits with 0 has printed that page.
+**Proved of a single page.** Its first line gives that size and difficulty, and says "needs no
+guesses" just when no step is a guess. A run that exits with 0 has printed that page.
 
-**Proved of a plan.** Each issue's puzzle has passed the checks above, at the size and difficulty of
-its line. As each issue is set:
-- Its puzzle isn't a turn or a mirror of an earlier one, or a copy, unless the gap has gone by.
-- The solution that's kept to go under it is the previous issue's, and isn't its own, even turned or
-  mirrored.
-- A named seed is only refused if it gives no puzzle, or would break one of those two rules.
-- Its puzzle is the one that the setter gave for its seed, which is the named one if there is one.
+**Proved of a plan.** A run that exits with 1 or 2 has printed nothing on standard output. And each
+time an issue is set:
+- Its puzzle has passed the checks above, at the size and difficulty of its line.
+- Its puzzle isn't the same as an earlier issue's, unless the gap has gone by.
+- The solution that goes under it is the previous issue's, and isn't the same as its own.
+- Its puzzle is the one that its seed gave, and a named seed is never swapped for another.
+- A named seed is only refused if it gives no puzzle, a repeat or the previous issue's solution.
 - The earlier issues stay as they were.
 
-The first three compare grids as src/layout.stet lays them out and turns them, which is only tested. A
-plan that exits with 1 or 2 has printed nothing on standard output.
+A turned or mirrored grid counts as the same, but the code that compares grids is only tested.
+Those six rules are proved of one issue at a time. It's only tested that a run uses the plan's gap,
+and sets its issues in order from the first, including those before `--from`.
 
-The proofs stop at the first line of the page. They cover the grids and the steps as data, and not
-the text that's made from them. Nor do they say that a puzzle is ever found, or passes its checks.
+The proofs cover the grids and the steps as data. All the text that's made from them is only tested,
+apart from a single page's first line. The proofs also don't say that a puzzle is ever found, or
+passes its checks.
 
 **Only tested:**
 - That no easier explanation exists than the one that's printed, that an expert puzzle needs
