@@ -143,13 +143,16 @@ test "each issue has its puzzle, and the solution for the one before" with scena
   })
 }
 
+fn out_of_seeds(date: Str) -> CommandResult {
+  advice = "try a larger size on that line, and leave the gap and the earlier lines as they are"
+  CommandResult { exit_code: 1, stderr: "skyline: found no new puzzle for {date}, so {advice}\n" }
+}
+
 test "the first issue that runs out of seeds is reported, and none is printed" with scenarios {
   with_tool(() => {
     expect run_plan("2027-01-11 1 easy\n2027-01-12 4 easy\n2027-01-13 1 easy\n2027-01-14 3 hard\n")
-      == CommandResult {
-        exit_code: 1,
-        stderr: "skyline: found no new puzzle for 2027-01-13, so try a larger size or a shorter gap\n",
-      }
+      == out_of_seeds("2027-01-13")
+    expect run_plan("gap 1\n2027-01-11 1 easy\n2027-01-12 1 easy\n") == out_of_seeds("2027-01-12")
   })
 }
 
