@@ -1,5 +1,6 @@
 // These tests run the real main on a simulated machine.
 import sim
+import time
 import server/scenarios { CommandResult, run_command, write_file }
 import ./reader
 
@@ -153,6 +154,59 @@ test "the first issue that runs out of seeds is reported, and none is printed" w
     expect run_plan("2027-01-11 1 easy\n2027-01-12 4 easy\n2027-01-13 1 easy\n2027-01-14 3 hard\n")
       == out_of_seeds("2027-01-13")
     expect run_plan("gap 1\n2027-01-11 1 easy\n2027-01-12 1 easy\n") == out_of_seeds("2027-01-12")
+  })
+}
+
+// A plan of easy issues on one day after another. The small sizes soon run out.
+data DailyPlan { gap: Int?, sizes: List<Int> }
+
+type ShortGap = Int where 1 <= it <= 12
+type SmallSize = Int where 1 <= it <= 3
+type SmallSizes = List<SmallSize> where it.size <= 8
+
+fn day(at: Int) -> time.Date {
+  time.Date { year: 2027, month: 1, day: 11 }.plus_days(at) else panic("too late")
+}
+
+fn DailyPlan.text(self) -> Text {
+  var text = if @gap is some(days) { "gap {days}\n" } else { "" }
+  for at, size in @sizes { text.add("{day(at)} {size} easy\n") }
+  text
+}
+
+// Does any one of the things that a message about the last line says to try.
+fn DailyPlan.follow(edit self, message: Str) {
+  (problem, some(advice)) = message.trim().cut_text(", so try ") else panic("no advice: {message}")
+  last = @sizes.size - 1
+  expect problem.ends_with(" for {day(last)}")
+
+  remedies = advice.cut_text(", and leave ").0.split_text(" or ").list()
+  match sim.one_of(remedies) {
+    "a larger size" | "a larger size on that line" => @sizes[last] += 1 + Sim.below(2)
+    "a shorter gap" => @gap = 1 + Sim.below(max((@gap else 12) - 1, 1))
+    else => panic("teach this test to follow the advice: {advice}")
+  }
+}
+
+test "doing what a message advises never changes an earlier issue" (
+  gap: ShortGap?,
+  sizes: SmallSizes,
+) with scenarios {
+  set_time_limit(120s)
+  with_tool(() => {
+    var daily = DailyPlan { gap: gap.map(days => days), sizes: [] }, published = ""
+    for size in sizes {
+      daily.sizes.push(size)
+      var result = run_plan(daily.text())
+      while result.exit_code != 0 {
+        expect result.exit_code == 1 and result.stdout == ""
+        daily.follow(result.stderr)
+        result = run_plan(daily.text())
+      }
+
+      expect result.stdout.starts_with(published)
+      published = result.stdout
+    }
   })
 }
 
