@@ -25,6 +25,8 @@
     that puzzle's solution, even turned or mirrored.
 11. Extending the plan, or choosing another range, never changes an issue.
 12. When an issue that names a seed is printed, its puzzle is the one on that seed's single page.
+13. Doing what a message advises never changes an earlier issue.
+14. A plan that fails prints nothing on standard output.
 
 ## Other rules
 - Sizes are 1 to 9, and those below 4 need only give easy puzzles.

@@ -56,12 +56,13 @@ To keep a puzzle that you found on a single page, name the seed from its heading
 above has the puzzle that `--size 5 --difficulty hard --seed 4711` sets. A seed is digits alone,
 from 0 to 9223372036854775807. A named seed is never swapped for another: if it would have been
 passed over, the plan is refused, and the message gives the date, the seed and the reason. Earlier
-issues don't make way for it, so name another seed, or move it to another date.
+issues don't make way for it, so name another seed, or move it to a later date.
 
 - **Size 4 soon runs out.** With one every weekday and no gap, the hard puzzles last a few weeks and
-  the medium ones under two months. Use a larger size or a shorter gap.
+  the medium ones under two months. Choose the gap before the first issue is printed. After that,
+  change only the line that failed, by giving it a larger size.
 - **Editing an old line can change later issues,** even those that have been printed. So can adding
-  or removing one, or changing the gap. Only add lines at the end.
+  or removing one, or adding, changing or removing the gap. Only add lines at the end.
 
 It exits with 1 if an issue runs out of seeds, or its named seed is refused. It exits with 2 for a
 wrong line, a file that can't be read, no issue to print, or `--plan` with `--size`, `--difficulty`
@@ -160,6 +161,8 @@ passes its checks.
 - That an issue which names a seed prints the same puzzle as that seed's single page.
 - That extending a plan, or choosing another range, never changes an issue. test/plan.sh also tries
   that on ten years of weekdays, and slow/plan.sh at the large sizes.
+- That doing what a message advises never changes an earlier issue. A test follows the advice on
+  generated plans of small sizes, and test/advice.sh on one whose `4 hard` puzzles run out.
 - That the page fits in 80 columns. That's also tested on generated steps, with any marks.
 - The bitsets and the solvers, and that their puzzles pass the checks. They're compared with the
   model, and with the plain version of the program in src/plain/.

@@ -81,7 +81,7 @@ fn print_plan(file: Path, range: Range, with_answers: Bool) -> u8 {
       issues.NoIssues(_) => io.report(2, "skyline: the plan has no issue to print")
       series.OutOfSeeds(issue) => io.report(
         1,
-        "skyline: found no new puzzle for {issue.date}, so try a larger size or a shorter gap",
+        "skyline: found no new puzzle for {issue.date}, so try a larger size on that line, and leave the gap and the earlier lines as they are",
       )
       series.RefusedSeed(issue) =>
         io.report(1, "skyline: seed {issue.seed} for {issue.date} {issue.flaw.message}")
