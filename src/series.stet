@@ -62,6 +62,11 @@ spec fn gives_away(previous: BackIssue?, solution: Grid) -> Bool {
   previous is some(issue) and are_same(of_solution(solution), of_solution(issue.solution))
 }
 
+spec fn is_spoiled(gap: Gap?, issues: [BackIssue], date: IssueDate, entry: Entry) -> Bool {
+  (any earlier in issues { repeats(gap, earlier, date, entry.puzzle) })
+    or gives_away(issues.last(), entry.solution)
+}
+
 pub fn Series.new(gap: Gap?) -> Series { Series { gap } }
 
 pub fn Series.set_next(edit self, slot: Slot) -> Issue {
@@ -91,10 +96,15 @@ pub fn Series.set_next(edit self, slot: Slot) -> Issue {
   claim if fails and slot.seed is some(named) {
     any setter.set_puzzle(size, wanted, seed) returned made {
       (size, wanted, seed) == (slot.size, slot.difficulty, named)
-        and if made is some(entry) {
-          (any earlier in old @issues { repeats(@gap, earlier, slot.date, entry.puzzle) })
-            or gives_away((old @issues).last(), entry.solution)
-        }
+        and if made is some(entry) { is_spoiled(@gap, old @issues, slot.date, entry) }
+    }
+  }
+
+  // The puzzles are only said to be used up if a seed gave a repeat or a giveaway.
+  claim if fails OutOfSeeds(_) {
+    any setter.set_puzzle(size, wanted, _) returned some(entry) {
+      (size, wanted) == (slot.size, slot.difficulty)
+        and is_spoiled(@gap, old @issues, slot.date, entry)
     }
   }
 
