@@ -49,7 +49,9 @@
 - A plan may start with a byte order mark, and its comments needn't be UTF-8.
 - A comment takes a whole line, so one after an issue or a gap makes that line wrong.
 - A plan's numbers are digits alone. They may have leading zeros, but no sign.
-- A size that's too small for its difficulty isn't a wrong line. Its seeds give no puzzle.
+- A size that's too small for its difficulty isn't a wrong line. If none of an issue's 100 seeds
+  gives a puzzle, the message gives its difficulty, size and date. If even one gave a puzzle that
+  was passed over, the message says that it found no new puzzle.
 - A range with no issue in it exits with 2, even if an earlier issue couldn't be set.
 - A `--from` or `--to` before the year 2000 is a bad date, and exits with 2.
 - A named seed that can't be used stops the run even if its issue is before `--from`. One after

@@ -64,9 +64,10 @@ issues don't make way for it, so name another seed, or move it to a later date.
 - **Editing an old line can change later issues,** even those that have been printed. So can adding
   or removing one, or adding, changing or removing the gap. Only add lines at the end.
 
-It exits with 1 if an issue runs out of seeds, or its named seed is refused. It exits with 2 for a
-wrong line, a file that can't be read, no issue to print, or `--plan` with `--size`, `--difficulty`
-or `--seed`. Those print nothing on standard output.
+It exits with 1 if an issue runs out of seeds, its size is too small for its difficulty, or its
+named seed is refused. It exits with 2 for a wrong line, a file that can't be read, no issue to
+print, or `--plan` with `--size`, `--difficulty` or `--seed`. Those print nothing on standard
+output.
 
 Ten years of weekdays take about 4 s on four cores with a mix of sizes 5 to 9, and about 20 s if
 every issue is an expert one of size 9, or a hard one of size 4.
@@ -137,10 +138,12 @@ time an issue is set:
 - The solution that goes under it is the previous issue's, and isn't the same as its own.
 - Its puzzle is the one that its seed gave, and a named seed is never swapped for another.
 - A named seed is only refused if it gives no puzzle, a repeat or the previous issue's solution.
+- It only fails as having no new puzzle if a seed gave a repeat or the previous issue's solution,
+  and as too small if none of its 100 seeds gave a puzzle.
 - The earlier issues stay as they were.
 
 A turned or mirrored grid counts as the same, but the code that compares grids is only tested.
-Those six rules are proved of one issue at a time. It's only tested that a run uses the plan's gap,
+Those seven rules are proved of one issue at a time. It's only tested that a run uses the plan's gap,
 and sets its issues in order from the first, including those before `--from`.
 
 The proofs cover the grids and the steps as data. All the text that's made from them is only tested,

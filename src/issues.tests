@@ -1,7 +1,7 @@
 // Compares a run of issues with a slow model, which cuts up single pages as the editor did by hand.
 import time
 import ./plan { Gap, Slot }
-import ./series { Flaw, OutOfSeeds, RefusedSeed }
+import ./series { Flaw, OutOfSeeds, RefusedSeed, TooSmall }
 import ./setter
 
 data Cutting { date: IssueDate, whole: Text, puzzle: Text, solution: Text }
@@ -48,12 +48,15 @@ fn next_cutting(gap: Gap?, earlier: [Cutting], slot: Slot) -> Cutting {
     fail RefusedSeed { date: slot.date, seed, flaw }
   }
 
+  var passed_over = 0
   for suffix in 0..=99 {
     seed = "{slot.date}{suffix.zero_pad(2)}".replace("-", "").to_int() else panic("not a seed")
     cutting = cut_up(slot, seed) else continue
     if find_flaw(cutting, counted, earlier) is none { return cutting }
+    passed_over += 1
   }
 
+  if passed_over == 0 { fail TooSmall { slot } }
   fail OutOfSeeds { date: slot.date }
 }
 
@@ -112,11 +115,12 @@ fn plan_of(gap: Gap?, start: IssueDate, lines: [(FewDays, Kind)]) -> Plan {
   plan.parse(text) catch _ { panic("a wrong line") }
 }
 
-fn outcome(run: fn() -> Text fails NoIssues | OutOfSeeds | RefusedSeed) -> Text {
+fn outcome(run: fn() -> Text fails NoIssues | OutOfSeeds | TooSmall | RefusedSeed) -> Text {
   run() catch e {
     match e {
       NoIssues(_) => "no issues"
       OutOfSeeds(issue) => "out of seeds on {issue.date}"
+      TooSmall { slot } => "too small on {slot.date}"
       RefusedSeed(issue) => "seed {issue.seed} refused on {issue.date}: {issue.flaw}"
     }
   }
@@ -168,6 +172,14 @@ test "and so is a plan that names a seed among issues that are much like it" {
   }
 
   expect [": repeat", ": giveaway", "== 2028-02-25 =="].all(sign => outcomes.contains(sign))
+}
+
+test "and so is a plan with a line whose seeds give no puzzle" {
+  set_time_limit(120s)
+  wanted = plan.parse("2028-02-22 1 easy\n2028-02-23 1 medium\n2028-02-24 1 easy")
+  text = outcome(() => render(wanted, everything, false))
+  expect text == outcome(() => pasted_up(wanted, everything, false))
+  expect text == "too small on 2028-02-23"
 }
 
 test "extending a plan, or choosing another range, never changes an issue" (

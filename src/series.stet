@@ -42,7 +42,11 @@ pub type Series {
     any issue in @issues { of_puzzle(issue.puzzle) == shown and issue.date == date }
   }
 
+// Some of an issue's seeds gave puzzles, but they were all passed over.
 pub data OutOfSeeds { date: IssueDate }
+
+// None of an issue's seeds gave a puzzle.
+pub data TooSmall { slot: Slot }
 
 // Why a seed won't do for an issue.
 pub table Flaw | message: LogLine {
@@ -108,6 +112,13 @@ pub fn Series.set_next(edit self, slot: Slot) -> Issue {
     }
   }
 
+  // The size is only said to be too small if each of the 100 seeds was tried, and gave no puzzle.
+  claim if fails TooSmall(_) {
+    every seed in first_seed(slot.date)..first_seed(slot.date) + 100 {
+      setter.set_puzzle(slot.size, slot.difficulty, seed) returned none
+    }
+  }
+
   (seed, entry) = @choose(slot)
   previous = copy @issues.last()
   @issues.push(back_issue(slot.date, entry))
@@ -131,11 +142,17 @@ fn Series.choose(self, slot: Slot) -> (Int, Entry) {
   }
 
   first = first_seed(slot.date)
+  var has_found_puzzle = false
   for seed in first..first + seeds_per_issue {
-    entry = @try_seed(slot, seed) catch _ { continue }
+    entry = @try_seed(slot, seed) catch flaw {
+      if flaw is not :no_puzzle { has_found_puzzle = true }
+      continue
+    }
+
     return (seed, entry)
   }
 
+  if not has_found_puzzle { fail TooSmall { slot } }
   fail OutOfSeeds { date: slot.date }
 }
 

@@ -37,9 +37,9 @@ test "the two solutions of size 2 are mirrors, so one can't follow the other" {
   expect seeds_for("gap 1\n2027-01-11 2 easy\n2030-01-11 2 easy") fails OutOfSeeds { .. }
 }
 
-test "an issue whose seeds give no puzzle fails" {
+test "an issue whose seeds give no puzzle is too small" {
   set_time_limit(120s)
-  expect seeds_for("2027-01-11 1 medium") fails OutOfSeeds { .. }
+  expect seeds_for("2027-01-11 1 medium") fails TooSmall { .. }
 }
 
 test "an issue takes the seed that it names, and others pass over its puzzle and its solution" {
