@@ -125,6 +125,7 @@ fn run_plan(text: [u8], options: Str = "") -> CommandResult {
 
 fn printed(golden: [u8]) -> CommandResult { CommandResult { stdout: golden.utf8_lossy() } }
 
+const help: [u8] = embed "golden/help.txt"
 const three_issues: [u8] = embed "golden/three_issues.txt"
 const giveaway: [u8] = embed "golden/giveaway.txt"
 const within_gap: [u8] = embed "golden/within_gap.txt"
@@ -134,6 +135,11 @@ const named_seed: [u8] = embed "golden/named_seed.txt"
 const named_answers: [u8] = embed "golden/named_answers.txt"
 const named_before_range: [u8] = embed "golden/named_before_range.txt"
 const largest_seed: [u8] = embed "golden/largest_seed.txt"
+
+test "the help lists the options" with scenarios {
+  option = each("--help", "-h")
+  with_tool(() => { expect run_command(option) == printed(help) })
+}
 
 test "each issue has its puzzle, and the solution for the one before" with scenarios {
   with_tool(() => {
