@@ -51,6 +51,11 @@ fn main() -> u8 {
       or any page.render(_, _) returned rendered { io.printed() == rendered }
   }
 
+  // All output goes through `print`, and a run whose output is lost ends with its exit code.
+  claim never uses Stdout except [print, cli.read, cli.report]
+  claim Console.print never called and Console.line never called
+  claim if io.with_stdout failed { result == 3 or result == 141 }
+
   options = cli.read<Options>("skyline") catch e { return cli.report(e) }
   if options.plan is some(file) {
     return print_plan(file.path(), Range { from: options.from, to: options.to }, options.answers)
