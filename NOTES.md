@@ -27,6 +27,7 @@
 12. When an issue that names a seed is printed, its puzzle is the one on that seed's single page.
 13. Doing what a message advises never changes an earlier issue.
 14. A plan that fails prints nothing on standard output.
+15. Output that can't be written never exits with 0 or 101. That includes the help.
 
 ## Other rules
 - Sizes are 1 to 9, and those below 4 need only give easy puzzles.
@@ -46,6 +47,8 @@
   itself, and may see that a line has no ordering left.
 - The page is plain ASCII, at most 80 columns wide. A dead end's marks that don't fit in one row
   break after a `|`.
+- If the caller ignores SIGPIPE, a closed pipe ends a page or a plan with 3 and a message. It still
+  ends the help quietly, with 141.
 - A plan may start with a byte order mark, and its comments needn't be UTF-8.
 - A comment takes a whole line, so one after an issue or a gap makes that line wrong.
 - A plan's numbers are digits alone. They may have leading zeros, but no sign.

@@ -27,7 +27,8 @@ Here's part of what the command above prints:
          So r3c4 isn't 4.
 
 It exits with 1 if it finds no puzzle that hard (sizes below 4 only give easy ones), with 2 for a
-wrong option, and with 3 if the page can't be written. A closed pipe ends it quietly with 141.
+wrong option, and with 3 if the page or the help can't be written. A closed pipe ends it quietly
+with 141.
 
 ## A run of issues
 `--plan FILE` sets a puzzle for each issue of the paper, from a file that you keep and extend:
@@ -130,6 +131,10 @@ in the same way if that finishes it. That solver isn't proved to find every dedu
 
 **Proved of a single page.** Its first line gives that size and difficulty, and says "needs no
 guesses" just when no step is a guess. A run that exits with 0 has printed that page.
+
+**Proved of all output.** Pages, issues and the help are written in one place, and a run whose write
+fails there ends with 3 or 141. Which of the two, and the message, are only tested, by
+test/output.sh.
 
 **Proved of a plan.** A run that exits with 1 or 2 has printed nothing on standard output. And each
 time an issue is set:

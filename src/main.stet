@@ -56,7 +56,11 @@ fn main() -> u8 {
   claim Console.print never called and Console.line never called
   claim if io.with_stdout failed { result == 3 or result == 141 }
 
-  options = cli.read<Options>("skyline") catch e { return cli.report(e) }
+  options = cli.read<Options>("skyline", prints_help: false) catch e {
+    if e.reason is not :help { return cli.report(e) }
+    return print(e.help.map(line => "{line}\n").join(""), is_help: true)
+  }
+
   if options.plan is some(file) {
     return print_plan(file.path(), Range { from: options.from, to: options.to }, options.answers)
   }
@@ -100,8 +104,10 @@ fn print_plan(file: Path, range: Range, with_answers: Bool) -> u8 {
   print(text)
 }
 
-fn print(text: Str) -> u8 {
+fn print(text: Str, is_help: Bool = false) -> u8 {
   io.with_stdout(add => add(text)) catch e {
+    // A closed pipe only gets here if the caller ignores SIGPIPE. The help still ends quietly.
+    if is_help and e.reason is :closed { return 141 }
     return io.report(3, "skyline: the output is incomplete: {e}")
   }
 
