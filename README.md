@@ -62,6 +62,8 @@ issues don't make way for it, so name another seed, or move it to a later date.
 - **Size 4 soon runs out.** With one every weekday and no gap, the hard puzzles last a few weeks and
   the medium ones under two months. Choose the gap before the first issue is printed. After that,
   change only the line that failed, by giving it a larger size.
+- **A gap that has worked for years can still run out.** With `gap 18` and `4 hard` on every weekday
+  from 2027-01-11, the seeds run out on 2029-06-01.
 - **Editing an old line can change later issues,** even those that have been printed. So can adding
   or removing one, or adding, changing or removing the gap. Only add lines at the end.
 
@@ -70,8 +72,17 @@ named seed is refused. It exits with 2 for a wrong line, a file that can't be re
 print, or `--plan` with `--size`, `--difficulty` or `--seed`. Those print nothing on standard
 output.
 
-Ten years of weekdays take about 4 s on four cores with a mix of sizes 5 to 9, and about 20 s if
-every issue is an expert one of size 9, or a hard one of size 4.
+Every run sets the issues from the first, so a late issue takes about as long as the whole plan up
+to it. These times are for ten years of weekdays from 2027-01-11, on four cores with AVX-512.
+Another such machine took a third longer, with 12 s for `gap 1` and 36 s for `gap 14`.
+
+| Issues | Time |
+|-|-|
+| a mix of sizes 5 to 9 | 2 s |
+| `9 expert` | 11 s |
+| `4 hard` with `gap 1` | 9 s |
+| `4 hard` with `gap 14` | 28 s, and as long for the last issue alone |
+| `4 hard` with `gap 16` | 45 s |
 
 ## Difficulty
 At every level a reader uses each clue by itself, and the rule that a line has each height once. The
@@ -103,8 +114,9 @@ src/entry.stet lists the claims about a finished puzzle.
 src/plan.stet reads a plan, src/series.stet chooses each issue's seed, src/layout.stet turns and
 mirrors the grids that it compares, and src/issues.stet lays out the run.
 
-On four cores with AVX-512, a 9 by 9 puzzle takes 3 to 5 ms, or 10 ms for an expert one, and under
-3 MB. With only AVX2 it takes about a fifth longer.
+On four cores with AVX-512, a 9 by 9 puzzle takes 2 to 3 ms, or 6 ms for an expert one, and under
+3 MB. With only AVX2 a plan takes about 60% longer: 600 issues of `9 hard` take 1.6 s in place of
+1.0 s, and of `9 expert` 4.4 s in place of 2.6 s. A single page of size 9 takes 30 to 60% longer.
 
 ## How sure it is
 **Checked on every run.** The audit replays the explanation, and the setter compares its grade with
