@@ -1,10 +1,9 @@
 # Notes
 
 ## Open questions
-- May a named seed repeat an earlier puzzle, or have the previous issue's solution? The ticket says
-  that the issue has that seed's puzzle, and doesn't mention rules 9 and 10. I kept those rules, so
-  such a plan exits with 1, and the message gives the date, the seed and the reason. Another seed
-  would break rule 12, and changing the earlier issue would break rule 11.
+- Does rule 13 cover a wrong line's message? Those say what's wrong and give no advice, so I left
+  them. But an editor who adds a gap at the end is told that it "may only come once, before any
+  issue", and moving it to the top can change printed issues. Only README.md warns of that.
 
 ## Rules that must always hold
 1. Every puzzle has exactly one solution, and it's the one that's printed for it.
@@ -43,8 +42,8 @@
   height's only place, then the line with the fewest orderings, and last the guess that reaches a
   dead end soonest.
 - A guess is made only when no step within the limit is left.
-- The limit is on the orderings that a step counts. So at any size a reader may use a clue by
-  itself, and may see that a line has no ordering left.
+- The limit of 100 counts the orderings that fit both a line's marks and its clues. A dead end has
+  none, and shows only its clues and marks. Using a clue by itself counts none either, at any size.
 - The page is plain ASCII, at most 80 columns wide. A dead end's marks that don't fit in one row
   break after a `|`.
 - If the caller ignores SIGPIPE, a closed pipe ends a page or a plan with 3 and a message. It still
@@ -57,5 +56,9 @@
   was passed over, the message says that it found no new puzzle.
 - A range with no issue in it exits with 2, even if an earlier issue couldn't be set.
 - A `--from` or `--to` before the year 2000 is a bad date, and exits with 2.
+- Only the previous issue's solution is passed over, since a wider rule would change issues that
+  are already printed.
+- A named seed that would repeat a puzzle, or have the previous issue's solution, is refused with
+  exit code 1.
 - A named seed that can't be used stops the run even if its issue is before `--from`. One after
   `--to` only has its form checked.

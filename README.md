@@ -64,6 +64,8 @@ issues don't make way for it, so name another seed, or move it to a later date.
   change only the line that failed, by giving it a larger size.
 - **A gap that has worked for years can still run out.** With `gap 18` and `4 hard` on every weekday
   from 2027-01-11, the seeds run out on 2029-06-01.
+- **At size 4, a puzzle's solution may have been in the paper the day before.** Only the previous
+  issue's solution is passed over, and the one that was printed in that issue can come again.
 - **Editing an old line can change later issues,** even those that have been printed. So can adding
   or removing one, or adding, changing or removing the gap. Only add lines at the end.
 

@@ -128,6 +128,7 @@ fn printed(golden: [u8]) -> CommandResult { CommandResult { stdout: golden.utf8_
 const help: [u8] = embed "golden/help.txt"
 const three_issues: [u8] = embed "golden/three_issues.txt"
 const giveaway: [u8] = embed "golden/giveaway.txt"
+const day_before: [u8] = embed "golden/day_before.txt"
 const within_gap: [u8] = embed "golden/within_gap.txt"
 const after_gap: [u8] = embed "golden/after_gap.txt"
 const answers: [u8] = embed "golden/answers.txt"
@@ -150,6 +151,19 @@ test "each issue has its puzzle, and the solution for the one before" with scena
   })
 }
 
+fn day(at: Int) -> time.Date {
+  time.Date { year: 2027, month: 1, day: 11 }.plus_days(at) else panic("too late")
+}
+
+// The solution for 2027-03-08 is printed on 2027-03-09, and is also the one for 2027-03-10.
+test "only the previous issue's solution is passed over" with scenarios {
+  set_time_limit(120s)
+  weekdays = List.filled_by(43, at => "{day(at / 5 * 7 + at % 5)} 4 easy\n").join("")
+  with_tool(() => {
+    expect run_plan("gap 180\n{weekdays}", "--from 2027-03-09") == printed(day_before)
+  })
+}
+
 fn out_of_seeds(date: Str) -> CommandResult {
   advice = "try a larger size on that line, and leave the gap and the earlier lines as they are"
   CommandResult { exit_code: 1, stderr: "skyline: found no new puzzle for {date}, so {advice}\n" }
@@ -169,10 +183,6 @@ data DailyPlan { gap: Int?, sizes: List<Int> }
 type ShortGap = Int where 1 <= it <= 12
 type SmallSize = Int where 1 <= it <= 3
 type SmallSizes = List<SmallSize> where it.size <= 8
-
-fn day(at: Int) -> time.Date {
-  time.Date { year: 2027, month: 1, day: 11 }.plus_days(at) else panic("too late")
-}
 
 fn DailyPlan.text(self) -> Text {
   var text = if @gap is some(days) { "gap {days}\n" } else { "" }
@@ -333,6 +343,10 @@ test "a named seed that won't do is reported, even before the range, and nothing
     (
       "2027-01-11 5 easy 12\n2027-01-12 4 easy\n2027-01-13 5 easy 012\n",
       "seed 12 for 2027-01-13 gives an earlier issue's puzzle, counting turns and mirrors",
+    ),
+    (
+      "2027-01-11 5 hard 4711\n2027-01-12 4 easy\n2027-01-13 5 hard 4711\n",
+      "seed 4711 for 2027-01-13 gives an earlier issue's puzzle, counting turns and mirrors",
     ),
     (
       "2027-01-29 4 easy\n2027-01-30 4 medium 2027013000\n",
