@@ -177,50 +177,31 @@ test "the first issue that runs out of seeds is reported, and none is printed" w
   })
 }
 
-// A plan of easy issues on one day after another. The small sizes soon run out.
-data DailyPlan { gap: Int?, sizes: List<Int> }
-
-type ShortGap = Int where 1 <= it <= 12
+// The small sizes soon run out.
 type SmallSize = Int where 1 <= it <= 3
 type SmallSizes = List<SmallSize> where it.size <= 8
+type ShortGap = Int where 1 <= it <= 12
 
-fn DailyPlan.text(self) -> Text {
-  var text = if @gap is some(days) { "gap {days}\n" } else { "" }
-  for at, size in @sizes { text.add("{day(at)} {size} easy\n") }
-  text
-}
-
-// Does any one of the things that a message about the last line says to try.
-fn DailyPlan.follow(edit self, message: Str) {
-  (problem, some(advice)) = message.trim().cut_text(", so try ") else panic("no advice: {message}")
-  last = @sizes.size - 1
-  expect problem.ends_with(" for {day(last)}")
-
-  remedies = advice.cut_text(", and leave ").0.split_text(" or ").list()
-  match sim.one_of(remedies) {
-    "a larger size" | "a larger size on that line" => @sizes[last] += 1 + Sim.below(2)
-    "a shorter gap" => @gap = 1 + Sim.below(max((@gap else 12) - 1, 1))
-    else => panic("teach this test to follow the advice: {advice}")
-  }
-}
-
+// An editor adds an easy issue each day, and does as the message says until it can be set.
 test "doing what a message advises never changes an earlier issue" (
   gap: ShortGap?,
   sizes: SmallSizes,
 ) with scenarios {
   set_time_limit(120s)
   with_tool(() => {
-    var daily = DailyPlan { gap: gap.map(days => days), sizes: [] }, published = ""
-    for size in sizes {
-      daily.sizes.push(size)
-      var result = run_plan(daily.text())
+    var earlier = if gap is some(days) { "gap {days}\n" } else { "" }, published = ""
+    for at, first_choice in sizes {
+      var size: Int = first_choice
+      var result = run_plan("{earlier}{day(at)} {size} easy\n")
       while result.exit_code != 0 {
-        expect result.exit_code == 1 and result.stdout == ""
-        daily.follow(result.stderr)
-        result = run_plan(daily.text())
+        // Any other advice has to be followed here too.
+        expect result == out_of_seeds("{day(at)}")
+        size += 1 + Sim.below(2)
+        result = run_plan("{earlier}{day(at)} {size} easy\n")
       }
 
       expect result.stdout.starts_with(published)
+      earlier.add("{day(at)} {size} easy\n")
       published = result.stdout
     }
   })
