@@ -162,8 +162,8 @@ time an issue is set:
 - The earlier issues stay as they were.
 
 A turned or mirrored grid counts as the same, but the code that compares grids is only tested.
-Those seven rules are proved of one issue at a time. It's only tested that a run uses the plan's gap,
-and sets its issues in order from the first, including those before `--from`.
+Those seven rules are proved of one issue at a time. It's only tested that a run uses the plan's
+gap, and sets its issues in order from the first, including those before `--from`.
 
 The proofs cover the grids and the steps as data. All the text that's made from them is only tested,
 apart from a single page's first line. The proofs also don't say that a puzzle is ever found, or
