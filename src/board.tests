@@ -35,7 +35,7 @@ fn shrink(hint: Hint, size: GridSize) -> Hint {
 }
 
 // The hints often contradict each other, which tries the dead ends too.
-test "after each hint, it and the solver settle where the model does" (
+test "after each hint, the board and the small solver settle where the model does" (
   size: SmallSize,
   hints: List<Hint>,
 ) {

@@ -4,7 +4,7 @@ import ./puzzle { End, Line, Puzzle }
 
 const top_row = Line { direction: :row, index: 0 }
 
-test "it counts the orderings that the model lists" (size: GridSize, seed: Int) {
+test "the audit counts as many orderings of a line as the model lists" (size: GridSize, seed: Int) {
   var rng = random.new(seed), marks = heights.no_marks
   clues = List.filled_by(rng.below(4), _ => {
     Clue { line: top_row, end: End.all[rng.below(2)], count: rng.between(1, min(size, 4)) }

@@ -206,7 +206,7 @@ test "at every size, a survey is of the orderings that the model lists" (
 
 // Random hints hardly ever make a hard puzzle, so these start from puzzles of each difficulty. Size
 // 6 is the first at which hard's limit leaves any deduction out.
-test "it finishes the same puzzles as the model, at each level" {
+test "the grader finishes the same puzzles as the model, at each level" {
   set_time_limit(120s)
   (size, wanted) = (each(4, 5, 6), each(Difficulty.all))
   seed = if size < 6 { each(1..=4) } else { 2 }

@@ -36,7 +36,7 @@ test "one guess makes an explanation expert" {
   expect grade(5, [step_by(:placed), :guess(guess)]) == :expert
 }
 
-test "a step inside a guess has the same limit" {
+test "a step inside a guess may count 100 orderings, and no more" {
   count = each(100, 101)
   deduction = Deduction { line, reason: :orderings(count), before: no_marks, after: no_marks }
   dead_end = DeadEnd { line, marks: no_marks }

@@ -129,7 +129,7 @@ fn outcome(run: fn() -> Text fails NoIssues | OutOfSeeds | TooSmall | RefusedSee
 const leap_week: IssueDate = time.Date { year: 2028, month: 2, day: 22 }
 const everything = Range { from: none, to: none }
 
-test "any range of any plan is the model's" (
+test "any range of any plan prints what the model does" (
   gap: FewDays?,
   lines: Lines,
   from: Offset?,
@@ -147,7 +147,7 @@ test "any range of any plan is the model's" (
     == outcome(() => pasted_up(wanted, range, with_answers))
 }
 
-test "and so is a long plan whose seeds are often passed over" {
+test "a long plan whose seeds are often passed over prints what the model does" {
   set_time_limit(120s)
   (gap, often): (Gap?, Kind) = each((none, :harder), (some(9), :three))
   wanted = plan_of(gap, leap_week, List.filled_by(30, at => {
@@ -159,7 +159,7 @@ test "and so is a long plan whose seeds are often passed over" {
   expect text.lines().count(line => line.contains("(seed") and not line.ends_with("00)")) >= 5
 }
 
-test "and so is a plan that names a seed among issues that are much like it" {
+test "a seed that's named among issues much like it is taken or refused as in the model" {
   set_time_limit(120s)
   var outcomes = ""
   for seed in 0..12 {
@@ -174,7 +174,7 @@ test "and so is a plan that names a seed among issues that are much like it" {
   expect [": repeat", ": giveaway", "== 2028-02-25 =="].all(sign => outcomes.contains(sign))
 }
 
-test "and so is a plan with a line whose seeds give no puzzle" {
+test "a plan with a line whose seeds give no puzzle fails as it does in the model" {
   set_time_limit(120s)
   wanted = plan.parse("2028-02-22 1 easy\n2028-02-23 1 medium\n2028-02-24 1 easy")
   text = outcome(() => render(wanted, everything, false))

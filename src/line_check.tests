@@ -6,7 +6,7 @@ import ./puzzle { End, Line, Puzzle, count_visible }
 const top_row = Line { direction: :row, index: 0 }
 
 // The proof only covers what it accepts. This also shows that it accepts all that it should.
-test "it accepts just the removals that no remaining ordering supports" {
+test "the line check accepts just the removals that no remaining ordering supports" {
   clues = [Clue { line: top_row, end: each(End.all), count: each(1..=4) }]
   sample = Puzzle { size: 4, hints: [:clue(clues[0]), :given(top_row.cell(1), each(1..=4))] }
   marks = model.starting_marks(sample)
@@ -24,7 +24,7 @@ test "it accepts just the removals that no remaining ordering supports" {
   }
 }
 
-test "at every size, it gives the answer that trying each ordering does" {
+test "at every size, the line check gives the answer that trying each ordering does" {
   size = each(1..=9)
   var rng = random.new(size)
   var towers: List<Height> = List.filled_by(size, at => at + 1)

@@ -13,12 +13,16 @@ fn printed(size: GridSize, wanted: Difficulty, seed: Int) -> Text? {
   render(try setter.set_puzzle(size, wanted, seed), seed)
 }
 
-test "the page is the plain version's" (size: SmallSize, wanted: Difficulty, seed: Int) {
+test "a page of size 1 to 6 is the same as in the plain version" (
+  size: SmallSize,
+  wanted: Difficulty,
+  seed: Int,
+) {
   set_time_limit(120s)
   expect printed(size, wanted, seed) == plain_page.printed(size, wanted, seed)
 }
 
-test "and at the large sizes" {
+test "a page of size 7 to 9 is the same as in the plain version" {
   set_time_limit(120s)
   (size, wanted) = each((7, Difficulty.expert), (7, :easy), (8, :hard), (9, :medium))
   expect printed(size, wanted, 15) == plain_page.printed(size, wanted, 15)

@@ -11,7 +11,7 @@ test "comments, blank lines, tabs and Windows line ends are accepted" {
   expect plan.slots == [slot("2027-01-11", 4, :easy), slot("2027-01-12", 5, :hard)]
 }
 
-test "the ends of each range are accepted" {
+test "the lowest and the highest date, size and gap are accepted" {
   plan = parse("2000-01-01 1 expert\n2000-02-29 09 medium\n9999-12-31 9 easy\n")
   expect plan.gap is none and plan.slots.map(slot => slot.size) == [1, 9, 9]
   expect parse("gap 1").gap == 1 and parse("gap 9999").gap == 9999

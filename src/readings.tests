@@ -29,7 +29,10 @@ fn check(size: GridSize, clues: Clues, marks: LineMarks, expected: [List<Int>]) 
   expect supported(size, clues, bits) == used
 }
 
-test "it agrees with a plain list of orderings" (size: SmallSize, changes: List<Change>) {
+test "a line's readings agree with a plain list of its orderings" (
+  size: SmallSize,
+  changes: List<Change>,
+) {
   var fitting = model.orderings(size), marks = heights.blank_line(size), clues: Clues = [0, 0]
   for change in changes {
     match change {
@@ -55,7 +58,7 @@ test "it agrees with a plain list of orderings" (size: SmallSize, changes: List<
   }
 }
 
-test "at every size and with every pair of clues, it agrees with a bit for each ordering" {
+test "at every size and with every pair of clues, the readings agree with the plain bitsets" {
   plain = plain_catalog.Catalog(each(1..=9))
   var rng = random.new(1)
   for pair in 0..100 {

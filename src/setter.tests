@@ -29,7 +29,7 @@ test "a puzzle has one solution, the right grade and no spare hint" (
   }
 }
 
-test "the same holds of the puzzle that's chosen, at size 6" {
+test "the puzzle that's chosen at size 6 has one solution, the right grade and no spare hint" {
   set_time_limit(120s)
   wanted = each(Difficulty.all)
   check_against_model(set_puzzle(6, wanted, 1) else panic("no puzzle"), wanted)
@@ -63,7 +63,7 @@ test "a large puzzle has the right grade and no spare hint" (seed: Int) {
   }
 }
 
-test "the same holds of the puzzle that's chosen, at each large size and difficulty" {
+test "the puzzle that's chosen at sizes 7 to 9 has the right grade and no spare hint" {
   set_time_limit(120s)
   (size, wanted) = (each(7..=9), each(Difficulty.all))
   check_against_grader(set_puzzle(size, wanted, 1) else panic("no puzzle"), wanted)

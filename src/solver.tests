@@ -49,7 +49,7 @@ fn follow_grid<S: Solver>(blank: S, size: GridSize, level: Difficulty) {
   }
 }
 
-test "as a grid's hints are added, it gets as far as the plain version at each level" {
+test "as a grid's hints are added, a solver gets as far as the plain version at each level" {
   set_time_limit(120s)
   (size, level) = (each(1..=9), each(Difficulty.all))
   if size == 9 {

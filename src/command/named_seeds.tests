@@ -24,7 +24,7 @@ test "an issue that names a seed is printed like any other" with scenarios {
   })
 }
 
-test "its answers are that seed's single page" (
+test "the answers for an issue that names a seed are that seed's single page" (
   seed: plan.NamedSeed,
   wanted: Difficulty,
   size: MiddleSize,

@@ -40,7 +40,7 @@ test "a size that's too small for the difficulty is reported" with scenarios {
   })
 }
 
-test "a reader can follow the printed page to its solution" (
+test "a reader can follow a page of size 4 to 6 to its solution" (
   seed: Int,
   wanted: Difficulty,
   size: MiddleSize,
@@ -49,13 +49,15 @@ test "a reader can follow the printed page to its solution" (
 }
 
 // Half of these are of size 9, whose lines are read in another way.
-test "and at the large sizes" (wanted: Difficulty) with scenarios {
+test "a reader can follow a page of size 7 to 9 to its solution" (wanted: Difficulty)
+    with scenarios {
   set_time_limit(120s)
   (size, seed) = (sim.one_of([7, 8, 9, 9]), Sim.below(1_000_000_000))
   with_tool(() => reader.check_page(run_command("-n {size} -d {wanted} --seed {seed}").stdout))
 }
 
-test "and on fixed seeds, from the smallest size to the largest" with scenarios {
+test "a reader can follow the pages of seed 1, from the smallest size to the largest"
+    with scenarios {
   set_time_limit(120s)
   arguments = each(
     "-n 1 -d easy",
