@@ -190,5 +190,5 @@ passes its checks.
   model, and with the plain version of the program in src/plain/.
 - That the solutions of one seed's difficulties, and of neighbouring seeds, are unrelated.
 - That the choice of a puzzle doesn't depend on the order in which the cores finish.
-- That a seed gives the same page as in the plain version. test/stock.sh has the checksums of 224 of
-  those pages, of sizes 6 to 9.
+- That a seed gives the same page as in the plain version. test/checksums.sh has the checksums of 224
+  of those pages, of sizes 6 to 9.

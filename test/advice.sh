@@ -2,18 +2,13 @@
 # Runs the built program, $PROGRAM, on plans with an issue that can't be set, and then does what it
 # advises. Trying 100 seeds of these is too slow for a simulated machine.
 set -eu
-
-fail() {
-  echo "$*"
-  exit 1
-}
+. "$(dirname "$0")/helpers.sh"
 
 expect_advice() {
   message=$1
   shift
-  code=0
-  "$PROGRAM" --plan plan.txt "$@" > out 2> err || code=$?
-  [ "$code" = 1 ] && [ ! -s out ] || fail "expected exit code 1 and no output, but got $code"
+  expect_exit 1 --plan plan.txt "$@" > out
+  [ ! -s out ] || fail "a plan that fails should print nothing"
   echo "skyline: $message" | diff - err
 }
 

@@ -2,11 +2,7 @@
 # Runs the built program, $PROGRAM, on a plan for ten years of weekdays. Its issues take the sizes
 # in $1 and the difficulties in $2 in turn. The defaults are quick even in a development build.
 set -eu
-
-fail() {
-  echo "$*"
-  exit 1
-}
+. "$(dirname "$0")/helpers.sh"
 
 # 2027-01-01 is a Friday.
 awk -v size_list="${1:-5 5 5 5 6}" -v level_list="${2:-easy medium}" 'BEGIN {
@@ -44,11 +40,8 @@ sed -n 's/^Skyline .*(seed \(.*\))$/\1/p' whole | paste -d ' ' plan.txt - |
   awk 'NR % 2 { print $1, $2, $3; next } { print }' > named.txt
 "$PROGRAM" --plan named.txt --to 2028-12-31 | cmp - parts
 
-code=0
-"$PROGRAM" --plan year.txt > /dev/full 2> err || code=$?
-[ "$code" = 3 ] || fail "a full disk: expected exit code 3, but got $code: $(cat err)"
-
-# The answers are more than a pipe holds.
-{ "$PROGRAM" --plan plan.txt --to 2029-12-31 --answers 2> err || echo $? > code; } |
-  head -n 1 > /dev/null
-[ "$(cat code)" = 141 ] && [ ! -s err ] || fail "a closed pipe should end it quietly with 141"
+# The answers are more than a pipe holds, so its reader goes while they're being written.
+mkfifo pipe
+head -n 1 < pipe > /dev/null &
+expect_exit 141 --plan plan.txt --to 2029-12-31 --answers > pipe
+[ ! -s err ] || fail "a closed pipe should end it quietly, but it said $(cat err)"

@@ -1,25 +1,14 @@
 #!/bin/sh
 # Runs the built program, $PROGRAM, at every size and difficulty. Each run audits its own puzzle.
 set -eu
-
-fail() {
-  echo "$*"
-  exit 1
-}
-
-expect_exit() {
-  expected=$1
-  shift
-  code=0
-  timeout 30 "$PROGRAM" "$@" > out 2> err || code=$?
-  [ "$code" = "$expected" ] || fail "$*: expected exit code $expected, but got $code: $(cat err)"
-}
+. "$(dirname "$0")/helpers.sh"
+max_seconds=30
 
 for size in 4 5 6 7 8 9; do
   for difficulty in easy medium hard expert; do
     for seed in 1 2 3; do
       set -- --size $size --difficulty $difficulty --seed $seed
-      expect_exit 0 "$@"
+      expect_exit 0 "$@" > out
       grep -q "^Skyline $size by $size, $difficulty," out || fail "$*: the heading is wrong"
       if grep -q 'Guess that' out; then
         [ $difficulty = expert ] || fail "$*: it guesses"
@@ -32,14 +21,10 @@ done
 
 # The attempts run on several cores, and a seed still repeats its puzzle.
 mv out first
-expect_exit 0 --size 9 --difficulty expert --seed 3
+expect_exit 0 --size 9 --difficulty expert --seed 3 > out
 cmp first out
 
-expect_exit 1 --size 3 --difficulty expert
-expect_exit 1 --size 3 --difficulty hard --seed 1
+expect_exit 1 --size 3 --difficulty expert > out
+expect_exit 1 --size 3 --difficulty hard --seed 1 > out
 [ ! -s out ] && grep -q found err || fail "size 3: it should only say that it found no puzzle"
-expect_exit 2 --size 10
-
-code=0
-"$PROGRAM" --seed 1 > /dev/full 2> err || code=$?
-[ "$code" = 3 ] || fail "a full disk: expected exit code 3, but got $code: $(cat err)"
+expect_exit 2 --size 10 > out

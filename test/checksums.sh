@@ -1,18 +1,17 @@
 #!/bin/sh
-# Prints a fortnight's stock of puzzles. A seed has to go on giving the same page, so these are the
-# checksums of the pages for seeds 1 to 14.
+# Compares the pages of the built program, $PROGRAM, with their recorded checksums, since a seed has
+# to go on giving the same page.
 set -eu
+. "$(dirname "$0")/helpers.sh"
 
+# Each of these checksums is of a fortnight's stock, which is the pages for seeds 1 to 14.
 while read -r size difficulty expected; do
   : > pages
   for seed in 1 2 3 4 5 6 7 8 9 10 11 12 13 14; do
     "$PROGRAM" --size "$size" --difficulty "$difficulty" --seed $seed >> pages
   done
 
-  if [ "$(cksum < pages)" != "$expected" ]; then
-    echo "the $difficulty pages of size $size have changed"
-    exit 1
-  fi
+  [ "$(cksum < pages)" = "$expected" ] || fail "the $difficulty pages of size $size have changed"
 done << END
 6 easy 2679171055 74801
 6 medium 366255364 81167
@@ -35,10 +34,7 @@ END
 # Some single pages that the owner has on record.
 while read -r sum bytes arguments; do
   "$PROGRAM" $arguments > page
-  if [ "$(cksum < page)" != "$sum $bytes" ]; then
-    echo "the page for $arguments has changed"
-    exit 1
-  fi
+  [ "$(cksum < page)" = "$sum $bytes" ] || fail "the page for $arguments has changed"
 done << END
 4189910250 2322 --size 4 --difficulty medium --seed 1
 4001859245 4074 --seed 7
