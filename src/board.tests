@@ -1,9 +1,8 @@
 import ./model
 import ./puzzle { End, Line, Puzzle }
+import ./samples { SizeBetween }
 import ./small_solver { SmallSolver }
 import ./solver { Solver }
-
-type SmallSize = Int where 1 <= it <= 5
 
 fn Board.plain_marks(self) -> model.Marks {
   List.filled_by(
@@ -36,7 +35,7 @@ fn shrink(hint: Hint, size: GridSize) -> Hint {
 
 // The hints often contradict each other, which tries the dead ends too.
 test "after each hint, the board and the small solver settle where the model does" (
-  size: SmallSize,
+  size: SizeBetween<1, 5>,
   hints: List<Hint>,
 ) {
   var board = Board(size, none), solver = SmallSolver(size), so_far = Puzzle { size, hints: [] }

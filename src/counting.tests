@@ -1,8 +1,7 @@
 import random
 import ./model
-import ./puzzle { End, Line, Puzzle }
-
-const top_row = Line { direction: :row, index: 0 }
+import ./puzzle { End, Puzzle }
+import ./samples { top_row }
 
 test "the audit counts as many orderings of a line as the model lists" (size: GridSize, seed: Int) {
   var rng = random.new(seed), marks = heights.no_marks

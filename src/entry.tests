@@ -1,6 +1,7 @@
 import sim
 import tasks
 import ./grader { Grader }
+import ./samples { puzzle_of }
 
 test "a puzzle that only deductions above the limit finish isn't passed off as needing guesses" {
   solution: Grid = [
@@ -13,9 +14,18 @@ test "a puzzle that only deductions above the limit finish isn't passed off as n
     [6, 5, 4, 7, 3, 2, 1],
   ]
 
-  all = puzzle.all_hints(solution)
-  numbers: List<Int> = [2, 4, 6, 8, 11, 12, 13, 14, 16, 17, 18, 22, 23, 25, 38, 59]
-  shown = Puzzle { size: 7, hints: numbers.map(number => all[number]) }
+  shown = puzzle_of([
+    "    4 3 1 . 3 . .    ",
+    ". | . . . . . . . | .",
+    "5 | . . . 4 . . . | .",
+    "3 | . . . . . . . | .",
+    "2 | . . . . . . . | .",
+    "2 | . . . 6 . . . | .",
+    ". | . . . . . . . | 3",
+    "2 | . . . . . . . | 4",
+    "    . 3 . . 4 3 .    ",
+  ])
+
   var judge = Grader(7)
   expect judge.finishes(shown.hints, :expert) and not judge.finishes(shown.hints, :hard)
   expect not judge.needs_guesses(shown.hints)

@@ -1,11 +1,9 @@
 import ./heights { no_marks }
-import ./puzzle { Line }
+import ./samples { top_row }
 import ./steps { DeadEnd, Deduction, Guess, Reason }
 
-const line = Line { direction: :row, index: 0 }
-
 fn step_by(reason: Reason) -> Step {
-  :deduce(Deduction { line, reason, before: no_marks, after: no_marks })
+  :deduce(Deduction { line: top_row, reason, before: no_marks, after: no_marks })
 }
 
 fn grade_with(size: GridSize, count: Size) -> Difficulty? {
@@ -31,15 +29,21 @@ test grade_with {
 expect grade(1, []) == :easy
 
 test "one guess makes an explanation expert" {
-  dead_end = DeadEnd { line, marks: no_marks }
-  guess = Guess { cell: line.cell(0), height: 1, deductions: [], dead_end }
+  dead_end = DeadEnd { line: top_row, marks: no_marks }
+  guess = Guess { cell: top_row.cell(0), height: 1, deductions: [], dead_end }
   expect grade(5, [step_by(:placed), :guess(guess)]) == :expert
 }
 
 test "a step inside a guess may count 100 orderings, and no more" {
   count = each(100, 101)
-  deduction = Deduction { line, reason: :orderings(count), before: no_marks, after: no_marks }
-  dead_end = DeadEnd { line, marks: no_marks }
-  guess = Guess { cell: line.cell(0), height: 1, deductions: [deduction], dead_end }
+  deduction = Deduction {
+    line: top_row,
+    reason: :orderings(count),
+    before: no_marks,
+    after: no_marks,
+  }
+
+  dead_end = DeadEnd { line: top_row, marks: no_marks }
+  guess = Guess { cell: top_row.cell(0), height: 1, deductions: [deduction], dead_end }
   expect grade(9, [:guess(guess)]) == if count == 100 { some(Difficulty.expert) } else { none }
 }

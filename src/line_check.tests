@@ -1,9 +1,8 @@
 import random
 import ./model
 import ./plain/line_check as plain_check
-import ./puzzle { End, Line, Puzzle, count_visible }
-
-const top_row = Line { direction: :row, index: 0 }
+import ./puzzle { End, Puzzle, count_visible }
+import ./samples { top_row }
 
 // The proof only covers what it accepts. This also shows that it accepts all that it should.
 test "the line check accepts just the removals that no remaining ordering supports" {

@@ -2,8 +2,6 @@
 // src/command/, with a file for each subject.
 import server/scenarios { CommandResult, run_command, write_file }
 
-pub type MiddleSize = Int where 4 <= it <= 6
-
 pub fn with_tool(scene: fn()) { scenarios.run(main, autostart: false, scene) }
 
 pub fn run_plan(text: [u8], options: Str = "") -> CommandResult {

@@ -3,18 +3,17 @@ import ./entry { write_up }
 import ./plain/catalog { Catalog }
 import ./plain/narration as plain_narration
 import ./plain/page as plain_page
-import ./puzzle { Grid, GridSize, Puzzle }
+import ./puzzle { Grid, GridSize }
 import ./reader
+import ./samples { SizeBetween, puzzle_of }
 import ./setter
-
-type SmallSize = Int where 1 <= it <= 6
 
 fn printed(size: GridSize, wanted: Difficulty, seed: Int) -> Text? {
   render(try setter.set_puzzle(size, wanted, seed), seed)
 }
 
 test "a page of size 1 to 6 is the same as in the plain version" (
-  size: SmallSize,
+  size: SizeBetween<1, 6>,
   wanted: Difficulty,
   seed: Int,
 ) {
@@ -42,10 +41,20 @@ test "a reader can follow a page with a very long list of marks" {
     [4, 7, 3, 5, 1, 6, 8, 9, 2],
   ]
 
-  all = puzzle.all_hints(solution)
-  clues: List<Int> = [0, 1, 2, 3, 4, 6, 7, 8, 11, 14, 15, 16, 18, 19, 21, 23, 24, 27, 31, 35]
-  givens: List<Int> = [42, 43, 58, 76, 80, 81, 92, 96, 110, 111]
-  shown = Puzzle { size: 9, hints: (clues + givens).map(number => all[number]) }
+  shown = puzzle_of([
+    "    4 . . 3 . . . . .    ",
+    "5 | . . . . . . 1 6 . | 2",
+    "2 | . . . . . . . . . | 2",
+    "5 | . . . . 4 . . . . | .",
+    "3 | . . . . . . . . . | 3",
+    "2 | . . . . 2 . . . 9 | .",
+    ". | 9 . . . . . . . . | 7",
+    ". | . . 6 . . . 5 . . | .",
+    "3 | . . . . . . . . . | 5",
+    "4 | . . 3 5 . . . . . | .",
+    "    4 2 3 . 4 . 2 . 3    ",
+  ])
+
   entry = write_up(shown, solution)
   page = render(entry, 0)
   reader.check_page(page)

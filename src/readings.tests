@@ -4,8 +4,8 @@ import ./model
 import ./plain/catalog as plain_catalog
 import ./plain/orderings as plain_orderings
 import ./puzzle { Height }
+import ./samples { SizeBetween }
 
-type SmallSize = Int where 1 <= it <= 6
 type SmallCount = Int where 1 <= it <= 6
 type Change = clue(End, SmallCount) | remove(List<(u8, u8)>) | place(u8, u8)
 
@@ -30,7 +30,7 @@ fn check(size: GridSize, clues: Clues, marks: LineMarks, expected: [List<Int>]) 
 }
 
 test "a line's readings agree with a plain list of its orderings" (
-  size: SmallSize,
+  size: SizeBetween<1, 6>,
   changes: List<Change>,
 ) {
   var fitting = model.orderings(size), marks = heights.blank_line(size), clues: Clues = [0, 0]

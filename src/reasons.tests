@@ -1,21 +1,11 @@
 import ./puzzle { End, Line }
+import ./samples { marks_of, top_row }
 import ./steps { Reason }
 
-const top_row = Line { direction: :row, index: 0 }
 const from_left = Clue { line: top_row, end: :start, count: 3 }
 const from_right = Clue { line: top_row, end: :finish, count: 2 }
 const elsewhere = Clue { ..from_left, line: Line { direction: :column, index: 0 } }
 const sample = Puzzle { size: 4, hints: [:clue(from_left), :clue(from_right), :clue(elsewhere)] }
-
-// Reads marks as a page prints them, such as "12|3|124|4".
-fn marks_of(text: Str) -> LineMarks {
-  var marks = heights.no_marks
-  for at, cell in text.split('|').list() {
-    for digit in cell.bytes { marks[at] = marks[at].union(Heights.only(Int(digit - '0'))) }
-  }
-
-  marks
-}
 
 fn holds_in_row(reason: Reason, before: Str, after: Str) -> Bool {
   holds(sample, Deduction {

@@ -1,17 +1,17 @@
 import random
 import ./grader { Grader }
+import ./samples { SizeBetween }
 import ./squares
 
-type SmallSize = Int where 3 <= it <= 6
 type Margin = Int where -3 <= it <= 2
 
-fn thinned(size: SmallSize, wanted: Difficulty, seed: Int, rival: Rival?) -> Thinned {
+fn thinned(size: SizeBetween<3, 6>, wanted: Difficulty, seed: Int, rival: Rival?) -> Thinned {
   var rng = random.new(seed)
   thin(wanted, squares.random_grid(size, edit rng), rival, edit rng)
 }
 
 test "a rival only stops a puzzle that wouldn't beat it, and hides no grade that's needed" (
-  size: SmallSize,
+  size: SizeBetween<3, 6>,
   wanted: Difficulty,
   seed: Int,
   margins: (Margin, Margin),

@@ -1,8 +1,9 @@
 // Tests the lines of a plan that name a seed.
 import server/scenarios { CommandResult, run_command }
 import ../difficulty { Difficulty }
-import ../main { MiddleSize, is_refused, printed, run_plan, with_tool }
+import ../main { is_refused, printed, run_plan, with_tool }
 import ../plan
+import ../samples { SizeBetween }
 
 const named_seed: [u8] = embed "../golden/named_seed.txt"
 const named_answers: [u8] = embed "../golden/named_answers.txt"
@@ -27,7 +28,7 @@ test "an issue that names a seed is printed like any other" with scenarios {
 test "the answers for an issue that names a seed are that seed's single page" (
   seed: plan.NamedSeed,
   wanted: Difficulty,
-  size: MiddleSize,
+  size: SizeBetween<4, 6>,
 ) with scenarios {
   with_tool(() => {
     single = run_command("-n {size} -d {wanted} --seed {seed}").stdout

@@ -2,8 +2,9 @@
 import sim
 import server/scenarios { CommandResult, run_command }
 import ../difficulty { Difficulty }
-import ../main { MiddleSize, with_tool }
+import ../main { with_tool }
 import ../reader
+import ../samples { SizeBetween }
 
 fn printed_solution(size: Int, wanted: Difficulty, seed: Int) -> Text {
   page = run_command("-n {size} -d {wanted} --seed {seed}").stdout
@@ -43,7 +44,7 @@ test "a size that's too small for the difficulty is reported" with scenarios {
 test "a reader can follow a page of size 4 to 6 to its solution" (
   seed: Int,
   wanted: Difficulty,
-  size: MiddleSize,
+  size: SizeBetween<4, 6>,
 ) with scenarios {
   with_tool(() => reader.check_page(run_command("-n {size} -d {wanted} --seed {seed}").stdout))
 }

@@ -3,14 +3,14 @@ import sim
 import time
 import server/scenarios { CommandResult, run_command }
 import ../main { is_refused, printed, run_plan, with_tool }
+import ../samples { SizeBetween }
 
 const three_issues: [u8] = embed "../golden/three_issues.txt"
 const giveaway: [u8] = embed "../golden/giveaway.txt"
 const day_before: [u8] = embed "../golden/day_before.txt"
 
 // The small sizes soon run out.
-type SmallSize = Int where 1 <= it <= 3
-type SmallSizes = List<SmallSize> where it.size <= 8
+type SmallSizes = List<SizeBetween<1, 3>> where it.size <= 8
 type ShortGap = Int where 1 <= it <= 12
 
 fn day(at: Int) -> time.Date {
