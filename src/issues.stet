@@ -10,13 +10,13 @@ pub type NoIssues {}
 
 // The issues before the range are set too, since those in it depend on them.
 pub fn render(wanted: Plan, range: Range, with_answers: Bool) -> Text {
-  if not wanted.slots.any(slot => range.has(slot.date)) { fail NoIssues {} }
+  if not wanted.requests.any(request => range.has(request.date)) { fail NoIssues {} }
 
   var so_far = Series(wanted.gap), text = ""
-  for slot in wanted.slots {
-    if range.ends_before(slot.date) { break }
-    issue = so_far.set_next(slot)
-    if range.has(slot.date) { text.add(render_issue(issue, with_answers)) }
+  for request in wanted.requests {
+    if range.ends_before(request.date) { break }
+    issue = so_far.set_next(request)
+    if range.has(request.date) { text.add(render_issue(issue, with_answers)) }
   }
 
   text

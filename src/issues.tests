@@ -1,15 +1,15 @@
 // Compares a run of issues with a slow model, which cuts up single pages as the editor did by hand.
 import time
-import ./plan { Gap, Slot }
+import ./plan { Gap, Request }
 import ./series { Flaw, OutOfSeeds, RefusedSeed, TooSmall }
 import ./setter
 
 data Cutting { date: IssueDate, whole: Text, puzzle: Text, solution: Text }
 
-fn cut_up(slot: Slot, seed: Int) -> Cutting? {
-  whole = page.render(try setter.set_puzzle(slot.size, slot.difficulty, seed), seed)
+fn cut_up(request: Request, seed: Int) -> Cutting? {
+  whole = page.render(try setter.set_puzzle(request.size, request.difficulty, seed), seed)
   (puzzle, rest) = whole.cut_text("Solution\n")
-  Cutting { date: slot.date, whole, puzzle, solution: (try rest).cut_text("Explanation\n").0 }
+  Cutting { date: request.date, whole, puzzle, solution: (try rest).cut_text("Explanation\n").0 }
 }
 
 type Square = List<List<u8>>
@@ -38,26 +38,29 @@ fn look_alike(take square: Square, other: Square) -> Bool {
   false
 }
 
-fn next_cutting(gap: Gap?, earlier: [Cutting], slot: Slot) -> Cutting {
+fn next_cutting(gap: Gap?, earlier: [Cutting], request: Request) -> Cutting {
   counted = earlier
-    .filter(issue => not (gap is some(days) and time.days_between(issue.date, slot.date) >= days))
+    .filter(
+      issue => not (gap is some(days) and time.days_between(issue.date, request.date) >= days)
+    )
     .map(issue => read_square(issue.puzzle))
-  if slot.seed is some(seed) {
-    cutting = cut_up(slot, seed) else fail RefusedSeed { date: slot.date, seed, flaw: :no_puzzle }
+  if request.seed is some(seed) {
+    cutting = cut_up(request, seed)
+      else fail RefusedSeed { date: request.date, seed, flaw: :no_puzzle }
     flaw = find_flaw(cutting, counted, earlier) else return cutting
-    fail RefusedSeed { date: slot.date, seed, flaw }
+    fail RefusedSeed { date: request.date, seed, flaw }
   }
 
   var passed_over = 0
   for suffix in 0..=99 {
-    seed = "{slot.date}{suffix.zero_pad(2)}".replace("-", "").to_int() else panic("not a seed")
-    cutting = cut_up(slot, seed) else continue
+    seed = "{request.date}{suffix.zero_pad(2)}".replace("-", "").to_int() else panic("not a seed")
+    cutting = cut_up(request, seed) else continue
     if find_flaw(cutting, counted, earlier) is none { return cutting }
     passed_over += 1
   }
 
-  if passed_over == 0 { fail TooSmall { slot } }
-  fail OutOfSeeds { date: slot.date }
+  if passed_over == 0 { fail TooSmall { request } }
+  fail OutOfSeeds { date: request.date }
 }
 
 fn find_flaw(cutting: Cutting, counted: [Square], earlier: [Cutting]) -> Flaw? {
@@ -68,13 +71,13 @@ fn find_flaw(cutting: Cutting, counted: [Square], earlier: [Cutting]) -> Flaw? {
 }
 
 fn pasted_up(wanted: Plan, range: Range, with_answers: Bool) -> Text {
-  slots = wanted.slots.filter(slot => slot.date <= (range.to else slot.date))
-  hidden = slots.count(slot => slot.date < (range.from else slot.date))
-  if hidden == slots.size { fail NoIssues {} }
+  requests = wanted.requests.filter(request => request.date <= (range.to else request.date))
+  hidden = requests.count(request => request.date < (range.from else request.date))
+  if hidden == requests.size { fail NoIssues {} }
 
   var cuttings = List<Cutting>(), text = ""
-  for slot in slots { cuttings.push(next_cutting(wanted.gap, cuttings, slot)) }
-  for at in hidden..slots.size {
+  for request in requests { cuttings.push(next_cutting(wanted.gap, cuttings, request)) }
+  for at in hidden..requests.size {
     text.add("== {cuttings[at].date} ==\n")
     text.add(if with_answers { cuttings[at].whole + "\n" } else { cuttings[at].puzzle })
     if at > 0 and not with_answers {
@@ -120,7 +123,7 @@ fn outcome(run: fn() -> Text fails NoIssues | OutOfSeeds | TooSmall | RefusedSee
     match e {
       NoIssues(_) => "no issues"
       OutOfSeeds(issue) => "out of seeds on {issue.date}"
-      TooSmall { slot } => "too small on {slot.date}"
+      TooSmall { request } => "too small on {request.date}"
       RefusedSeed(issue) => "seed {issue.seed} refused on {issue.date}: {issue.flaw}"
     }
   }
@@ -190,17 +193,17 @@ test "extending a plan, or choosing another range, never changes an issue" (
   set_time_limit(120s)
   whole = plan_of(gap.map(days => days), leap_week, lines)
   var so_far = ""
-  for at, slot in whole.slots {
+  for at, request in whole.requests {
     shorter = plan_of(whole.gap, leap_week, lines[..at + 1])
-    so_far.add(render(whole, Range { from: slot.date, to: slot.date }, with_answers) catch _ {
-      if slot.seed is some(seed) {
+    so_far.add(render(whole, Range { from: request.date, to: request.date }, with_answers) catch _ {
+      if request.seed is some(seed) {
         expect render(shorter, everything, with_answers) fails RefusedSeed {
-          date: slot.date,
+          date: request.date,
           seed,
           ..,
         }
       } else {
-        expect render(shorter, everything, with_answers) fails OutOfSeeds { date: slot.date }
+        expect render(shorter, everything, with_answers) fails OutOfSeeds { date: request.date }
       }
 
       return

@@ -92,9 +92,9 @@ fn print_plan(file: Path, range: Range, with_answers: Bool) -> u8 {
         1,
         "skyline: found no new puzzle for {issue.date}, so try a larger size on that line, and leave the gap and the earlier lines as they are",
       )
-      series.TooSmall { slot } => io.report(
+      series.TooSmall { request } => io.report(
         1,
-        "skyline: found no {slot.difficulty} puzzle of size {slot.size} for {slot.date}, so try a larger size on that line",
+        "skyline: found no {request.difficulty} puzzle of size {request.size} for {request.date}, so try a larger size on that line",
       )
       series.RefusedSeed(issue) =>
         io.report(1, "skyline: seed {issue.seed} for {issue.date} {issue.flaw.message}")

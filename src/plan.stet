@@ -11,10 +11,10 @@ pub type Gap = Int where 1 <= it <= 9999
 pub type NamedSeed = Int where it >= 0
 
 // What the editor wants for one issue.
-pub data Slot { date: IssueDate, size: GridSize, difficulty: Difficulty, seed: NamedSeed? }
+pub data Request { date: IssueDate, size: GridSize, difficulty: Difficulty, seed: NamedSeed? }
 
-pub type Plan { pub readonly gap: Gap? = none, pub readonly slots: List<Slot> = [] }
-  claim every at in 1..@slots.size { @slots[at - 1].date < @slots[at].date }
+pub type Plan { pub readonly gap: Gap? = none, pub readonly requests: List<Request> = [] }
+  claim every at in 1..@requests.size { @requests[at - 1].date < @requests[at].date }
 
 pub table Problem | message: LogLine {
   bad_fields      | "expected a date, a size and a difficulty, as in 2027-01-11 4 easy"
@@ -46,21 +46,21 @@ fn Plan.add_line(edit self, fields: [Str]) {
   first = fields.first() else return
   if first.starts_with("#") { return }
   if first == "gap" {
-    if @gap is not none or not @slots.is_empty() { fail Problem.misplaced_gap }
+    if @gap is not none or not @requests.is_empty() { fail Problem.misplaced_gap }
     @gap = parse_gap(fields[1..]) else fail Problem.bad_gap
     return
   }
 
   [date, size, difficulty, ..] = fields else fail Problem.bad_fields
-  slot = Slot {
+  request = Request {
     date: parse_date(date) else fail Problem.bad_date,
     size: parse_size(size) else fail Problem.bad_size,
     difficulty: Difficulty.from_name(difficulty) else fail Problem.bad_difficulty,
     seed: if fields.size > 3 { parse_seed(fields[3..]) else fail Problem.bad_seed } else { none },
   }
 
-  if @slots.last() is some(last) and slot.date <= last.date { fail Problem.out_of_order }
-  @slots.push(slot)
+  if @requests.last() is some(last) and request.date <= last.date { fail Problem.out_of_order }
+  @requests.push(request)
 }
 
 fn parse_gap(fields: [Str]) -> Gap? {

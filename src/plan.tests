@@ -1,5 +1,5 @@
-fn slot(date: Str, size: GridSize, difficulty: Difficulty) -> Slot {
-  Slot { date: parse_date(date) else panic("a bad date"), size, difficulty, seed: none }
+fn request(date: Str, size: GridSize, difficulty: Difficulty) -> Request {
+  Request { date: parse_date(date) else panic("a bad date"), size, difficulty, seed: none }
 }
 
 test "comments, blank lines, tabs and Windows line ends are accepted" {
@@ -8,14 +8,14 @@ test "comments, blank lines, tabs and Windows line ends are accepted" {
       + "  #gap 2\n  2027-01-12\t5  hard "
   )
   expect plan.gap == 180
-  expect plan.slots == [slot("2027-01-11", 4, :easy), slot("2027-01-12", 5, :hard)]
+  expect plan.requests == [request("2027-01-11", 4, :easy), request("2027-01-12", 5, :hard)]
 }
 
 test "the lowest and the highest date, size and gap are accepted" {
   plan = parse("2000-01-01 1 expert\n2000-02-29 09 medium\n9999-12-31 9 easy\n")
-  expect plan.gap is none and plan.slots.map(slot => slot.size) == [1, 9, 9]
+  expect plan.gap is none and plan.requests.map(request => request.size) == [1, 9, 9]
   expect parse("gap 1").gap == 1 and parse("gap 9999").gap == 9999
-  expect parse("").slots.is_empty()
+  expect parse("").requests.is_empty()
 }
 
 test "a line may name a seed, with any number of leading zeros" {
@@ -27,7 +27,7 @@ test "a line may name a seed, with any number of leading zeros" {
   )
 
   plan = parse("2027-01-11 4 easy\n2027-01-12 5 hard\t{field} \r\n2027-01-13 4 easy")
-  expect plan.slots.map(slot => slot.seed) == [none, NamedSeed(seed), none]
+  expect plan.requests.map(request => request.seed) == [none, NamedSeed(seed), none]
 }
 
 test "a wrong line is named, counting every line" {
@@ -82,14 +82,14 @@ test "a gap comes once, before any issue" {
   expect parse("{first}\ngap 3") fails WrongLine { number: 2, problem: :misplaced_gap }
 }
 
-test "a plan reads back as it was written" (gap: Gap?, slots: List<Slot>) {
-  var rising = slots.sorted_by(slot => slot.date)
-  rising.dedup_by(slot => slot.date)
+test "a plan reads back as it was written" (gap: Gap?, requests: List<Request>) {
+  var rising = requests.sorted_by(request => request.date)
+  rising.dedup_by(request => request.date)
   var text = if gap is some(days) { "gap {days}\n" } else { "" }
-  for slot in rising {
-    seed = if slot.seed is some(named) { " {named}" } else { "" }
-    text.add("{slot.date} {slot.size} {slot.difficulty}{seed}\n")
+  for request in rising {
+    seed = if request.seed is some(named) { " {named}" } else { "" }
+    text.add("{request.date} {request.size} {request.difficulty}{seed}\n")
   }
 
-  expect parse(text) == Plan { gap, slots: rising }
+  expect parse(text) == Plan { gap, requests: rising }
 }

@@ -2,7 +2,7 @@
 import time
 import ./entry { Entry }
 import ./layout { Layout, are_same, of_puzzle, of_solution }
-import ./plan { Gap, IssueDate, Slot }
+import ./plan { Gap, IssueDate, Request }
 import ./puzzle { Grid, Puzzle }
 import ./setter
 
@@ -46,7 +46,7 @@ pub type Series {
 pub data OutOfSeeds { date: IssueDate }
 
 // None of an issue's seeds gave a puzzle.
-pub data TooSmall { slot: Slot }
+pub data TooSmall { request: Request }
 
 // Why a seed won't do for an issue.
 pub table Flaw | message: LogLine {
@@ -73,78 +73,84 @@ spec fn is_spoiled(gap: Gap?, issues: [BackIssue], date: IssueDate, entry: Entry
 
 pub fn Series.new(gap: Gap?) -> Series { Series { gap } }
 
-pub fn Series.set_next(edit self, slot: Slot) -> Issue {
-  require if @issues.last() is some(last) { last.date < slot.date }
+pub fn Series.set_next(edit self, request: Request) -> Issue {
+  require if @issues.last() is some(last) { last.date < request.date }
 
-  // An issue is what its slot asks for, follows the one before, and changes none that came before.
+  // An issue is what its request asks for, follows the one before, and changes none that came
+  // before.
   claim if succeeds {
-    result.date == slot.date
-      and result.entry.puzzle.size == slot.size
-      and result.entry.grade == slot.difficulty
+    result.date == request.date
+      and result.entry.puzzle.size == request.size
+      and result.entry.grade == request.difficulty
       and result.previous == (old @issues).last()
-      and @issues == old @issues + [back_issue(slot.date, result.entry)]
+      and @issues == old @issues + [back_issue(request.date, result.entry)]
   }
 
   claim @gap == old @gap
 
-  // Its puzzle is the one that its seed sets, and that's the seed that the slot names, if any.
+  // Its puzzle is the one that its seed sets, and that's the seed that the request names, if any.
   claim if succeeds {
     any setter.set_puzzle(size, wanted, seed) returned made {
-      (size, wanted, seed) == (slot.size, slot.difficulty, result.seed) and made == result.entry
+      (size, wanted, seed) == (request.size, request.difficulty, result.seed)
+        and made == result.entry
     }
   }
 
-  claim if succeeds and slot.seed is some(named) { result.seed == named }
+  claim if succeeds and request.seed is some(named) { result.seed == named }
 
   // A named seed is only refused if it gives no puzzle, a repeat or a giveaway.
-  claim if fails and slot.seed is some(named) {
+  claim if fails and request.seed is some(named) {
     any setter.set_puzzle(size, wanted, seed) returned made {
-      (size, wanted, seed) == (slot.size, slot.difficulty, named)
-        and if made is some(entry) { is_spoiled(@gap, old @issues, slot.date, entry) }
+      (size, wanted, seed) == (request.size, request.difficulty, named)
+        and if made is some(entry) { is_spoiled(@gap, old @issues, request.date, entry) }
     }
   }
 
   // The puzzles are only said to be used up if a seed gave a repeat or a giveaway.
   claim if fails OutOfSeeds(_) {
     any setter.set_puzzle(size, wanted, _) returned some(entry) {
-      (size, wanted) == (slot.size, slot.difficulty)
-        and is_spoiled(@gap, old @issues, slot.date, entry)
+      (size, wanted) == (request.size, request.difficulty)
+        and is_spoiled(@gap, old @issues, request.date, entry)
     }
   }
 
   // The size is only said to be too small if each of the 100 seeds was tried, and gave no puzzle.
   claim if fails TooSmall(_) {
-    every seed in first_seed(slot.date)..first_seed(slot.date) + 100 {
-      setter.set_puzzle(slot.size, slot.difficulty, seed) returned none
+    every seed in first_seed(request.date)..first_seed(request.date) + 100 {
+      setter.set_puzzle(request.size, request.difficulty, seed) returned none
     }
   }
 
-  (seed, entry) = @choose(slot)
+  (seed, entry) = @choose(request)
   previous = copy @issues.last()
-  @issues.push(back_issue(slot.date, entry))
-  @last_printed[of_puzzle(entry.puzzle)] = slot.date
-  Issue { date: slot.date, seed, entry, previous }
+  @issues.push(back_issue(request.date, entry))
+  @last_printed[of_puzzle(entry.puzzle)] = request.date
+  Issue { date: request.date, seed, entry, previous }
 }
 
-// Returns the seed that the slot names, or else the first that isn't passed over, and its puzzle.
-fn Series.choose(self, slot: Slot) -> (Int, Entry) {
+// Returns the seed that the request names, or else the first that isn't passed over, and its
+// puzzle.
+fn Series.choose(self, request: Request) -> (Int, Entry) {
   claim if succeeds {
     entry = result.1
-    entry.puzzle.size == slot.size
-      and entry.grade == slot.difficulty
-      and (every earlier in @issues { not repeats(@gap, earlier, slot.date, entry.puzzle) })
+    entry.puzzle.size == request.size
+      and entry.grade == request.difficulty
+      and (every earlier in @issues { not repeats(@gap, earlier, request.date, entry.puzzle) })
       and not gives_away(@issues.last(), entry.solution)
   }
 
-  if slot.seed is some(seed) {
-    entry = @try_seed(slot, seed) catch flaw { fail RefusedSeed { date: slot.date, seed, flaw } }
+  if request.seed is some(seed) {
+    entry = @try_seed(request, seed) catch flaw {
+      fail RefusedSeed { date: request.date, seed, flaw }
+    }
+
     return (seed, entry)
   }
 
-  first = first_seed(slot.date)
+  first = first_seed(request.date)
   var has_found_puzzle = false
   for seed in first..first + seeds_per_issue {
-    entry = @try_seed(slot, seed) catch flaw {
+    entry = @try_seed(request, seed) catch flaw {
       if flaw is not :no_puzzle { has_found_puzzle = true }
       continue
     }
@@ -152,13 +158,13 @@ fn Series.choose(self, slot: Slot) -> (Int, Entry) {
     return (seed, entry)
   }
 
-  if not has_found_puzzle { fail TooSmall { slot } }
-  fail OutOfSeeds { date: slot.date }
+  if not has_found_puzzle { fail TooSmall { request } }
+  fail OutOfSeeds { date: request.date }
 }
 
-fn Series.try_seed(self, slot: Slot, seed: Int) -> Entry {
-  entry = setter.set_puzzle(slot.size, slot.difficulty, seed) else fail Flaw.no_puzzle
-  if @is_repeat(slot.date, entry.puzzle) { fail Flaw.repeat }
+fn Series.try_seed(self, request: Request, seed: Int) -> Entry {
+  entry = setter.set_puzzle(request.size, request.difficulty, seed) else fail Flaw.no_puzzle
+  if @is_repeat(request.date, entry.puzzle) { fail Flaw.repeat }
   if @would_give_away(entry.solution) { fail Flaw.giveaway }
   entry
 }

@@ -1,7 +1,7 @@
 fn seeds_for(text: Str) -> List<Int> {
   wanted = plan.parse(text)
   var series = Series(wanted.gap)
-  wanted.slots.map(slot => series.set_next(slot).seed)
+  wanted.requests.map(request => series.set_next(request).seed)
 }
 
 test "an issue's first seed is its date and 00" {

@@ -7,10 +7,10 @@ const after_gap: [u8] = embed "../golden/after_gap.txt"
 const answers: [u8] = embed "../golden/answers.txt"
 
 test "issues before a range count for repeats, and for the previous solution" with scenarios {
-  slots = "2027-01-12 4 hard\n2027-01-13 5 easy\n2027-01-14 4 hard\n"
+  lines = "2027-01-12 4 hard\n2027-01-13 5 easy\n2027-01-14 4 hard\n"
   with_tool(() => {
-    expect run_plan("gap 3\n{slots}", "--from 2027-01-14") == printed(within_gap)
-    expect run_plan("gap 2\n{slots}", "--from 2027-01-14") == printed(after_gap)
+    expect run_plan("gap 3\n{lines}", "--from 2027-01-14") == printed(within_gap)
+    expect run_plan("gap 2\n{lines}", "--from 2027-01-14") == printed(after_gap)
   })
 }
 
