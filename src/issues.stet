@@ -8,6 +8,10 @@ pub data Range { from: IssueDate?, to: IssueDate? }
 
 pub type NoIssues {}
 
+pub NoIssues is Shown {
+  fn text(self) -> LogLine { "the plan has no issue to print" }
+}
+
 // The issues before the range are set too, since those in it depend on them.
 pub fn render(wanted: Plan, range: Range, with_answers: Bool) -> Text {
   if not wanted.requests.any(request => range.has(request.date)) { fail NoIssues {} }

@@ -1,7 +1,7 @@
 // Compares a run of issues with a slow model, which cuts up single pages as the editor did by hand.
 import time
 import ./plan { Gap, Request }
-import ./series { Flaw, OutOfSeeds, RefusedSeed, TooSmall }
+import ./series { Flaw, UnmetRequest }
 import ./setter
 
 data Cutting { date: IssueDate, whole: Text, puzzle: Text, solution: Text }
@@ -46,9 +46,10 @@ fn next_cutting(gap: Gap?, earlier: [Cutting], request: Request) -> Cutting {
     .map(issue => read_square(issue.puzzle))
   if request.seed is some(seed) {
     cutting = cut_up(request, seed)
-      else fail RefusedSeed { date: request.date, seed, flaw: :no_puzzle }
+      else fail UnmetRequest { request, cause: :refused_seed(seed, :no_puzzle) }
+
     flaw = find_flaw(cutting, counted, earlier) else return cutting
-    fail RefusedSeed { date: request.date, seed, flaw }
+    fail UnmetRequest { request, cause: :refused_seed(seed, flaw) }
   }
 
   var passed_over = 0
@@ -59,8 +60,7 @@ fn next_cutting(gap: Gap?, earlier: [Cutting], request: Request) -> Cutting {
     passed_over += 1
   }
 
-  if passed_over == 0 { fail TooSmall { request } }
-  fail OutOfSeeds { date: request.date }
+  fail UnmetRequest { request, cause: if passed_over == 0 { :too_small } else { :out_of_seeds } }
 }
 
 fn find_flaw(cutting: Cutting, counted: [Square], earlier: [Cutting]) -> Flaw? {
@@ -118,13 +118,15 @@ fn plan_of(gap: Gap?, start: IssueDate, lines: [(FewDays, Kind)]) -> Plan {
   plan.parse(text) catch _ { panic("a wrong line") }
 }
 
-fn outcome(run: fn() -> Text fails NoIssues | OutOfSeeds | TooSmall | RefusedSeed) -> Text {
+fn outcome(run: fn() -> Text fails NoIssues | UnmetRequest) -> Text {
   run() catch e {
     match e {
       NoIssues(_) => "no issues"
-      OutOfSeeds(issue) => "out of seeds on {issue.date}"
-      TooSmall { request } => "too small on {request.date}"
-      RefusedSeed(issue) => "seed {issue.seed} refused on {issue.date}: {issue.flaw}"
+      UnmetRequest { request, cause } => match cause {
+        :out_of_seeds => "out of seeds on {request.date}"
+        :too_small => "too small on {request.date}"
+        :refused_seed(seed, flaw) => "seed {seed} refused on {request.date}: {flaw}"
+      }
     }
   }
 }
@@ -197,13 +199,15 @@ test "extending a plan, or choosing another range, never changes an issue" (
     shorter = plan_of(whole.gap, leap_week, lines[..at + 1])
     so_far.add(render(whole, Range { from: request.date, to: request.date }, with_answers) catch _ {
       if request.seed is some(seed) {
-        expect render(shorter, everything, with_answers) fails RefusedSeed {
-          date: request.date,
-          seed,
-          ..,
+        expect render(shorter, everything, with_answers) fails UnmetRequest {
+          request,
+          cause: :refused_seed(seed, _),
         }
       } else {
-        expect render(shorter, everything, with_answers) fails OutOfSeeds { date: request.date }
+        expect render(shorter, everything, with_answers) fails UnmetRequest {
+          request,
+          cause: :out_of_seeds,
+        }
       }
 
       return

@@ -84,21 +84,12 @@ fn print_plan(file: Path, range: Range, with_answers: Bool) -> u8 {
   claim if result == 1 or result == 2 { io.printed() == "" }
 
   text = issues.render(plan.parse(io.read(file).utf8_lossy()), range, with_answers) catch e {
-    return match e {
-      io.Error(reason) => io.report(2, "skyline: {reason}")
-      plan.WrongLine(line) => io.report(2, "skyline: line {line.number}: {line.problem.message}")
-      issues.NoIssues(_) => io.report(2, "skyline: the plan has no issue to print")
-      series.OutOfSeeds(issue) => io.report(
-        1,
-        "skyline: found no new puzzle for {issue.date}, so try a larger size on that line, and leave the gap and the earlier lines as they are",
-      )
-      series.TooSmall { request } => io.report(
-        1,
-        "skyline: found no {request.difficulty} puzzle of size {request.size} for {request.date}, so try a larger size on that line",
-      )
-      series.RefusedSeed(issue) =>
-        io.report(1, "skyline: seed {issue.seed} for {issue.date} {issue.flaw.message}")
+    code: u8 = match e {
+      series.UnmetRequest(_) => 1
+      io.Error(_) | plan.WrongLine(_) | issues.NoIssues(_) => 2
     }
+
+    return io.report(code, "skyline: {e}")
   }
 
   print(text)

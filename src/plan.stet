@@ -29,6 +29,10 @@ pub table Problem | message: LogLine {
 
 pub data WrongLine { number: Int, problem: Problem }
 
+pub WrongLine is Shown {
+  fn text(self) -> LogLine { "line {@number}: {@problem.message}" }
+}
+
 const separators = ascii_set(" \t")
 
 // Fails at the first wrong line.

@@ -42,12 +42,6 @@ pub type Series {
     any issue in @issues { of_puzzle(issue.puzzle) == shown and issue.date == date }
   }
 
-// Some of an issue's seeds gave puzzles, but they were all passed over.
-pub data OutOfSeeds { date: IssueDate }
-
-// None of an issue's seeds gave a puzzle.
-pub data TooSmall { request: Request }
-
 // Why a seed won't do for an issue.
 pub table Flaw | message: LogLine {
   no_puzzle    | "gives no puzzle of that size and difficulty"
@@ -55,7 +49,25 @@ pub table Flaw | message: LogLine {
   giveaway     | "gives the previous issue's solution, counting turns and mirrors"
 }
 
-pub data RefusedSeed { date: IssueDate, seed: Int, flaw: Flaw }
+// Why an issue can't be set.
+pub type Cause =
+  | too_small                // none of its seeds gave a puzzle
+  | out_of_seeds             // some did, but they were all passed over
+  | refused_seed(Int, Flaw)  // it names a seed that won't do
+
+pub data UnmetRequest { request: Request, cause: Cause }
+
+pub UnmetRequest is Shown {
+  fn text(self) -> LogLine {
+    Request { date, size, difficulty, .. } = @request
+    match @cause {
+      :too_small =>
+        "found no {difficulty} puzzle of size {size} for {date}, so try a larger size on that line"
+      :out_of_seeds => "found no new puzzle for {date}, so try a larger size on that line, and leave the gap and the earlier lines as they are"
+      :refused_seed(seed, flaw) => "seed {seed} for {date} {flaw.message}"
+    }
+  }
+}
 
 spec fn repeats(gap: Gap?, earlier: BackIssue, date: IssueDate, shown: Puzzle) -> Bool {
   are_same(of_puzzle(shown), of_puzzle(earlier.puzzle))
@@ -107,7 +119,7 @@ pub fn Series.set_next(edit self, request: Request) -> Issue {
   }
 
   // The puzzles are only said to be used up if a seed gave a repeat or a giveaway.
-  claim if fails OutOfSeeds(_) {
+  claim if fails UnmetRequest { cause: :out_of_seeds, .. } {
     any setter.set_puzzle(size, wanted, _) returned some(entry) {
       (size, wanted) == (request.size, request.difficulty)
         and is_spoiled(@gap, old @issues, request.date, entry)
@@ -115,7 +127,7 @@ pub fn Series.set_next(edit self, request: Request) -> Issue {
   }
 
   // The size is only said to be too small if each of the 100 seeds was tried, and gave no puzzle.
-  claim if fails TooSmall(_) {
+  claim if fails UnmetRequest { cause: :too_small, .. } {
     every seed in first_seed(request.date)..first_seed(request.date) + 100 {
       setter.set_puzzle(request.size, request.difficulty, seed) returned none
     }
@@ -141,25 +153,25 @@ fn Series.choose(self, request: Request) -> (Int, Entry) {
 
   if request.seed is some(seed) {
     entry = @try_seed(request, seed) catch flaw {
-      fail RefusedSeed { date: request.date, seed, flaw }
+      fail UnmetRequest { request, cause: :refused_seed(seed, flaw) }
     }
 
     return (seed, entry)
   }
 
   first = first_seed(request.date)
-  var has_found_puzzle = false
+  var flaws = List<Flaw>()
   for seed in first..first + seeds_per_issue {
     entry = @try_seed(request, seed) catch flaw {
-      if flaw is not :no_puzzle { has_found_puzzle = true }
+      flaws.push(flaw)
       continue
     }
 
     return (seed, entry)
   }
 
-  if not has_found_puzzle { fail TooSmall { request } }
-  fail OutOfSeeds { date: request.date }
+  cause: Cause = if flaws.all(flaw => flaw is :no_puzzle) { :too_small } else { :out_of_seeds }
+  fail UnmetRequest { request, cause }
 }
 
 fn Series.try_seed(self, request: Request, seed: Int) -> Entry {

@@ -24,22 +24,25 @@ test "the previous issue's solution is passed over, whatever the gap" {
 test "the gap counts from the last time that a puzzle came" {
   text = "gap 4\n2027-01-01 1 easy\n2027-01-02 4 easy\n2027-01-05 1 easy\n2027-01-06 4 easy\n"
   expect seeds_for(text + "2027-01-09 1 easy").size == 5
-  expect seeds_for(text + "2027-01-08 1 easy") fails OutOfSeeds { .. }
+  expect seeds_for(text + "2027-01-08 1 easy") fails UnmetRequest { cause: :out_of_seeds, .. }
 }
 
 test "a gap is in days of the calendar" {
   text = "gap 3\n2028-02-27 1 easy\n2028-02-28 4 easy\n2028-03-01 1 easy"
   expect seeds_for(text).size == 3
-  expect seeds_for(text.replace("2028", "2100")) fails OutOfSeeds { .. }
+  expect seeds_for(text.replace("2028", "2100")) fails UnmetRequest { cause: :out_of_seeds, .. }
 }
 
 test "the two solutions of size 2 are mirrors, so one can't follow the other" {
-  expect seeds_for("gap 1\n2027-01-11 2 easy\n2030-01-11 2 easy") fails OutOfSeeds { .. }
+  expect seeds_for("gap 1\n2027-01-11 2 easy\n2030-01-11 2 easy") fails UnmetRequest {
+    cause: :out_of_seeds,
+    ..,
+  }
 }
 
 test "an issue whose seeds give no puzzle is too small" {
   set_time_limit(120s)
-  expect seeds_for("2027-01-11 1 medium") fails TooSmall { .. }
+  expect seeds_for("2027-01-11 1 medium") fails UnmetRequest { cause: :too_small, .. }
 }
 
 test "an issue takes the seed that it names, and others pass over its puzzle and its solution" {
@@ -49,20 +52,26 @@ test "an issue takes the seed that it names, and others pass over its puzzle and
 }
 
 test "a named seed that gives no puzzle is refused" {
-  expect seeds_for("2027-01-12 3 hard 12") fails RefusedSeed { seed: 12, flaw: :no_puzzle, .. }
+  expect seeds_for("2027-01-12 3 hard 12") fails UnmetRequest {
+    cause: :refused_seed(12, :no_puzzle),
+    ..,
+  }
 }
 
 test "a named seed that repeats a puzzle is refused, until the gap has gone by" {
   (first, seed) = (each("", "2027011200"), each(2027011200, 2027011400))
   text = "2027-01-12 4 hard {first}\n2027-01-13 5 easy\n2027-01-14 4 hard {seed}"
-  expect seeds_for("{each("", "gap 3")}\n{text}") fails RefusedSeed { seed, flaw: :repeat, .. }
+  expect seeds_for("{each("", "gap 3")}\n{text}") fails UnmetRequest {
+    cause: :refused_seed(seed, :repeat),
+    ..,
+  }
+
   expect seeds_for("gap 2\n{text}") == [2027011200, 2027011300, seed]
 }
 
 test "a named seed with the previous issue's solution is refused, whatever the gap" {
-  expect seeds_for("gap 1\n2027-01-29 4 easy\n2030-01-30 4 medium 2027013000") fails RefusedSeed {
-    seed: 2027013000,
-    flaw: :giveaway,
+  expect seeds_for("gap 1\n2027-01-29 4 easy\n2030-01-30 4 medium 2027013000") fails UnmetRequest {
+    cause: :refused_seed(2027013000, :giveaway),
     ..,
   }
 
