@@ -6,7 +6,7 @@ import ./plan { Gap, IssueDate, Request }
 import ./puzzle { Grid, Puzzle }
 import ./setter
 
-const seeds_per_issue = 100
+const max_tries = 100  // of seeds, for an issue that names none
 
 // What later issues need to know of an earlier one.
 pub data BackIssue { date: IssueDate, puzzle: Puzzle, solution: Grid }
@@ -23,7 +23,7 @@ pub type Issue {
 pub type Series {
   pub readonly gap: Gap?,
   pub readonly issues: List<BackIssue> = [],
-  last_printed: Map<Layout, IssueDate> = Map(),
+  last_used: Map<Layout, IssueDate> = Map(),  // by any issue, even one before the printed range
 }
   claim every issue in @issues { @issues.last() is some(last) and issue.date <= last.date }
 
@@ -36,9 +36,9 @@ pub type Series {
 
   // The map has each puzzle's latest date, and nothing else.
   claim every issue in @issues {
-    @last_printed.get(of_puzzle(issue.puzzle)) is some(date) and issue.date <= date
+    @last_used.get(of_puzzle(issue.puzzle)) is some(date) and issue.date <= date
   }
-  claim every shown, date in @last_printed {
+  claim every shown, date in @last_used {
     any issue in @issues { of_puzzle(issue.puzzle) == shown and issue.date == date }
   }
 
@@ -136,7 +136,7 @@ pub fn Series.set_next(edit self, request: Request) -> Issue {
   (seed, entry) = @choose(request)
   previous = copy @issues.last()
   @issues.push(back_issue(request.date, entry))
-  @last_printed[of_puzzle(entry.puzzle)] = request.date
+  @last_used[of_puzzle(entry.puzzle)] = request.date
   Issue { date: request.date, seed, entry, previous }
 }
 
@@ -161,7 +161,7 @@ fn Series.choose(self, request: Request) -> (Int, Entry) {
 
   first = first_seed(request.date)
   var flaws = List<Flaw>()
-  for seed in first..first + seeds_per_issue {
+  for seed in first..first + max_tries {
     entry = @try_seed(request, seed) catch flaw {
       flaws.push(flaw)
       continue
@@ -185,9 +185,10 @@ fn back_issue(date: IssueDate, entry: Entry) -> BackIssue {
   BackIssue { date, puzzle: entry.puzzle, solution: entry.solution }
 }
 
-// Returns the date's eight digits, followed by 00.
+// Returns the date's eight digits, followed by 00. That form doesn't depend on `max_tries`, as a
+// change to it would change every issue that names no seed.
 fn first_seed(date: IssueDate) -> Int {
-  ((date.year * 100 + date.month) * 100 + date.day) * seeds_per_issue
+  date.year * 1_000_000 + date.month * 10_000 + date.day * 100
 }
 
 fn Series.is_repeat(self, date: IssueDate, shown: Puzzle) -> Bool {
@@ -204,7 +205,7 @@ fn Series.is_repeat(self, date: IssueDate, shown: Puzzle) -> Bool {
 }
 
 fn Series.is_recent(self, shown: Layout, date: IssueDate) -> Bool {
-  last = @last_printed.get(shown) else return false
+  last = @last_used.get(shown) else return false
   days = @gap else return true
   time.days_between(last, date) < days
 }
