@@ -51,14 +51,13 @@ fn main() -> u8 {
       or any page.render(_, _) returned rendered { io.printed() == rendered }
   }
 
-  // All output goes through `print`, and a run whose output is lost ends with its exit code.
-  claim never uses Stdout except [print, cli.read, cli.report]
+  // All output goes through `write_output`, and a run whose output is lost ends with its exit code.
+  claim never uses Stdout except [write_output, cli.read, cli.report]
   claim Console.print never called and Console.line never called
   claim if io.with_stdout failed { result == 3 or result == 141 }
 
   options = cli.read<Options>("skyline", prints_help: false) catch e {
-    if e.reason is not :help { return cli.report(e) }
-    return print(e.help.map(line => "{line}\n").join(""), is_help: true)
+    return if e.reason is :help { print_help(e) } else { cli.report(e) }
   }
 
   if options.plan is some(file) {
@@ -95,12 +94,21 @@ fn print_plan(file: Path, range: Range, with_answers: Bool) -> u8 {
   print(text)
 }
 
-fn print(text: Str, is_help: Bool = false) -> u8 {
-  io.with_stdout(add => add(text)) catch e {
-    // A closed pipe only gets here if the caller ignores SIGPIPE. The help still ends quietly.
-    if is_help and e.reason is :closed { return 141 }
-    return io.report(3, "skyline: the output is incomplete: {e}")
+fn print(text: Str) -> u8 {
+  write_output(text) catch e { return report_lost_output(e) }
+  0
+}
+
+// A closed pipe only makes the write fail if the caller ignores SIGPIPE. Unlike a page, the help
+// then ends just as quietly as it would have by the signal.
+fn print_help(asked: cli.Error) -> u8 {
+  write_output(asked.help.map(line => "{line}\n").join("")) catch e {
+    return if e.reason is :closed { 141 } else { report_lost_output(e) }
   }
 
   0
 }
+
+fn write_output(text: Str) { io.with_stdout(add => add(text)) }
+
+fn report_lost_output(e: io.Error) -> u8 { io.report(3, "skyline: the output is incomplete: {e}") }
