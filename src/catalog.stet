@@ -10,7 +10,7 @@
 import ./puzzle { End, Height }
 import ./tables { tabulate }
 
-pub const line_size = 8
+pub const ranked_size = 8  // The lines of a puzzle may be shorter than this, or one longer.
 pub const block_count = 56
 
 pub type Half = near | far
@@ -24,8 +24,9 @@ pub type Row = [u64; 8]
 // Arrangement a of the near half is word a % 4 of row a / 4, and the far half's is four words on.
 pub type Bitset = [Row; 6]
 
-// How many towers a clue sees, or 0 if there's no clue.
-pub type Count = u8 where it <= impossible
+// A clue as the bitsets know it: how many towers it sees, 0 if there's no clue, or `impossible` if
+// no ordering can fit it.
+pub type ClueCode = u8 where it <= impossible
 pub const impossible = 10
 
 // The height of a ninth tower that stands between a clue and the line, or 0 if there's none. The
@@ -72,15 +73,15 @@ pub const by_level: [[Row; 5]; 4] = tabulate(
 pub const by_clue: [ClueBitsets; 2] = [clue_bitsets(:near), clue_bitsets(:far)]
 type ClueBitsets = [Bitset; 10 * (impossible + 1)]
 
-pub inline fn clue_number(in_front: InFront, count: Count) -> u64 {
+pub inline fn clue_number(in_front: InFront, count: ClueCode) -> u64 {
   u64(in_front * (impossible + 1) + count)
 }
 
 // Returns the towers from the near end to the far one.
-pub inline fn ordering(rank: Rank) -> [Height; line_size] {
+pub inline fn ordering(rank: Rank) -> [Height; ranked_size] {
   block = blocks[rank.block]
   (near, far) = (arranged(block.halves[0], rank.near), arranged(block.halves[1], rank.far))
-  tabulate(at => if at < 4 { near[at] } else { far[line_size - 1 - at] })
+  tabulate(at => if at < 4 { near[at] } else { far[ranked_size - 1 - at] })
 }
 
 fn clue_bitsets(end: Half) -> ClueBitsets {
@@ -107,7 +108,7 @@ fn clue_bitsets(end: Half) -> ClueBitsets {
 // that no ordering is in a set twice.
 fn counts_allowed(block: Block, half: Half, towers: [Height], end: Half, in_front: InFront) -> u64 {
   unseen = u64(Int(end is :near or block.seen_across == 1))
-  if in_front > line_size { return 0b11 * unseen }
+  if in_front > ranked_size { return 0b11 * unseen }
   first = Int(in_front > 0) + count_seen(towers, :start, in_front)
   across = count_seen(towers, :finish, max(in_front, block.halves[1][3]))
   unseen | match (end, half) {
@@ -135,13 +136,13 @@ inline fn arranged(levels: [Height; 4], arrangement: Arrangement) -> [Height; 4]
 
 fn all_blocks() -> [Block; block_count] {
   var found = List<Block>()
-  all: List<Height> = List.filled_by(line_size, at => at + 1)
-  for choice in 1 << (line_size - 1)..1 << line_size {
+  all: List<Height> = List.filled_by(ranked_size, at => at + 1)
+  for choice in 1 << (ranked_size - 1)..1 << ranked_size {
     if choice.count_ones() != 4 { continue }
     near = all.filter(height => (choice >> (height - 1)) & 1 == 1)
     far = all.filter(height => not near.has(height))
     halves: [[Height; 4]; 2] = [tabulate(l => near[l]), tabulate(l => far[l])]
-    for seen_across in 1..=line_size - far[3] { found.push(Block { halves, seen_across }) }
+    for seen_across in 1..=ranked_size - far[3] { found.push(Block { halves, seen_across }) }
   }
 
   tabulate(number => found[number])

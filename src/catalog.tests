@@ -21,7 +21,7 @@ fn towers_of(rank: Rank) -> List<Int> { ordering(rank).map(height => Int(height)
 test "a far clue's bitset holds each ordering that shows its count, once" {
   in_front = each(0..=9)
   ranks = all_ranks()
-  all = model.orderings(line_size).filter(towers => towers[..4].has(line_size))
+  all = model.orderings(ranked_size).filter(towers => towers[..4].has(ranked_size))
   counts = all.map(towers => seen_behind(in_front, towers.reversed()))
   for count in 0..=impossible {
     bitset = by_clue[1][Int(clue_number(in_front, u8(count)))]

@@ -8,7 +8,12 @@ import ./heights { Heights, LineMarks }
 import ./line_check { are_from }
 import ./puzzle { Clue, GridSize, Height, is_ordering, max_size }
 import ./reach
-import ./tallies { Count, Ends, bit_of, is_seen, tally, used_by }
+import ./tallies { Ends, bit_of, is_seen, tally, used_by }
+
+type CellCount = Int where 0 <= it <= max_size
+
+// How many of the towers so far either clue sees.
+type Tally = Int where 0 <= it <= max_size
 
 // Has one more than the number of ways for each set of used heights and each tally, or else 0.
 type Known = [[u32; max_size + 1]; 1 << max_size]
@@ -49,9 +54,9 @@ pub fn count(size: GridSize, clues: [Clue], marks: LineMarks) -> Int {
 fn ways_to_go_on(
   ends: Ends,
   marks: LineMarks,
-  cells: Count,
+  cells: CellCount,
   used: u16,
-  seen: Count,
+  seen: Tally,
   edit known: Known,
 ) -> u32 {
   proved require used < 512 and used.count_ones() == cells and is_right(ends, marks, known)
@@ -77,7 +82,7 @@ fn ways_to_go_on(
 }
 
 // By the tallest tower, the tally is all that the clue at the start will see.
-inline fn can_be_next(ends: Ends, marks: Heights, used: u16, seen: Count, height: Height) -> Bool {
+inline fn can_be_next(ends: Ends, marks: Heights, used: u16, seen: Tally, height: Height) -> Bool {
   marks.has(height)
     and used & bit_of(height) == 0
     and (height < ends.size or ends.start == 0 or seen + 1 == ends.start)

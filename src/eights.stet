@@ -2,27 +2,27 @@
 //
 // A shorter line stands in for one of eight by being followed by towers that are shorter than its
 // own, in falling order.
-import ./catalog { Count, InFront, line_size }
+import ./catalog { ClueCode, InFront, ranked_size }
 import ./orderings { Marks, Orderings }
 import ./puzzle { Height }
 import ./tables { tabulate }
 
-pub type ShortSize = Int where 1 <= it <= line_size
+pub type ShortSize = Int where 1 <= it <= ranked_size
 
 // The marks start at the front.
-pub data Eight { marks: Marks, in_front: InFront = 0, front_clue: Count, back_clue: Count }
+pub data Eight { marks: Marks, in_front: InFront = 0, front_clue: ClueCode, back_clue: ClueCode }
 
 // The marks of the towers that follow a line of each size.
-pub const padding: [Marks; line_size + 1] = tabulate(size => {
+pub const padding: [Marks; ranked_size + 1] = tabulate(size => {
   var marks: Marks = 0
-  for at in size..line_size { marks |= u64(1) << (8 * at + line_size - 1 - at) }
+  for at in size..ranked_size { marks |= u64(1) << (8 * at + ranked_size - 1 - at) }
   marks
 })
 
 // Returns what a clue comes to if it sees more towers, or fewer.
-pub inline fn seeing_more(count: Count, more: Int) -> Count {
+pub inline fn seeing_more(count: ClueCode, more: Int) -> ClueCode {
   seen = Int(count) + more
-  if count == 0 { 0 } else if 1 <= seen <= line_size { u8(seen) } else { catalog.impossible }
+  if count == 0 { 0 } else if 1 <= seen <= ranked_size { u8(seen) } else { catalog.impossible }
 }
 
 // Returns the heights that each cell has in at least one of the orderings that remain.
@@ -50,7 +50,7 @@ pub inline fn Eight.count(self) -> Int {
 }
 
 // Visits the orderings that remain, each from the front.
-pub inline fn Eight.for_each(self, visit: fn([Height; line_size])) {
+pub inline fn Eight.for_each(self, visit: fn([Height; ranked_size])) {
   @for_each_end((is_from_back, fitting) => fitting.for_each(rank => {
     var towers = catalog.ordering(rank)
     if is_from_back { towers.reverse() }

@@ -2,7 +2,7 @@
 //
 // A line of nine is read once for each height that the cell at one of its ends may have, as eight
 // cells behind a tower of that height. So every ordering is in exactly one reading.
-import ./catalog { Count, InFront, line_size }
+import ./catalog { ClueCode, InFront, ranked_size }
 import ./eights { Eight, ShortSize, turned }
 import ./heights { LineBits, lanes }
 import ./orderings { Marks, for_each_bit }
@@ -10,7 +10,7 @@ import ./puzzle { End, GridSize, max_size }
 import ./tables { tabulate }
 
 // The counts at a line's start and its finish.
-pub type Clues = [Count; 2]
+pub type Clues = [ClueCode; 2]
 
 // A line of nine, as one cell in front of eight.
 pub type Nine {
@@ -18,8 +18,8 @@ pub type Nine {
   in_front: u16,    // the marks of the cell in front
   lower: Marks,     // the eight cells' marks of heights 1 to 8
   upper: Marks,     // and of heights 2 to 9
-  front_clue: Count,
-  back_clue: Count,
+  front_clue: ClueCode,
+  back_clue: ClueCode,
 }
 
 // The marks in `lower` that are shorter than each tower in front.
@@ -35,7 +35,7 @@ const allowed_by_clue: [[[LineBits; max_size]; 2]; max_size] = tabulate(
 )
 
 // No ordering fits an end that has two different clues.
-pub inline fn add_clue(edit held: Count, count: Count) {
+pub inline fn add_clue(edit held: ClueCode, count: ClueCode) {
   held = if (held == 0) | (held == count) { count } else { catalog.impossible }
 }
 
@@ -48,7 +48,7 @@ pub fn allowed_by(size: GridSize, end: End, count: Int) -> read LineBits {
 
 // Returns the heights that each cell has in at least one of the orderings that remain.
 pub simd fn supported(size: GridSize, clues: Clues, marks: LineBits) -> LineBits {
-  if size > line_size {
+  if size > ranked_size {
     return Nine(clues, marks).narrowed(eight => eight.supported())
   }
 
@@ -56,7 +56,7 @@ pub simd fn supported(size: GridSize, clues: Clues, marks: LineBits) -> LineBits
 }
 
 pub simd fn count(size: GridSize, clues: Clues, marks: LineBits) -> Size {
-  if size <= line_size { return short_line(size, clues, marks).count() }
+  if size <= ranked_size { return short_line(size, clues, marks).count() }
   var total: Size = 0
   Nine(clues, marks).for_each_reading(eight => { total += eight.count() })
   total
@@ -65,18 +65,18 @@ pub simd fn count(size: GridSize, clues: Clues, marks: LineBits) -> Size {
 // Lists the orderings that remain in dictionary order, with each height as a decimal digit.
 pub simd fn list(size: GridSize, clues: Clues, marks: LineBits) -> List<Int> {
   var found = List<Int>()
-  if size <= line_size {
+  if size <= ranked_size {
     short_line(size, clues, marks).for_each(towers => {
       var digits = 0
-      for height in towers[..size] { digits = 10 * digits + height - (line_size - size) }
+      for height in towers[..size] { digits = 10 * digits + height - (ranked_size - size) }
       found.push(digits)
     })
   } else {
     nine = Nine(clues, marks)
     nine.for_each_reading(eight => eight.for_each(towers => {
       var digits = if nine.is_turned { 0 } else { eight.in_front }
-      for at in 0..line_size {
-        height = towers[if nine.is_turned { line_size - 1 - at } else { at }]
+      for at in 0..ranked_size {
+        height = towers[if nine.is_turned { ranked_size - 1 - at } else { at }]
         digits = 10 * digits + height + Int(height >= eight.in_front)
       }
 
@@ -89,27 +89,27 @@ pub simd fn list(size: GridSize, clues: Clues, marks: LineBits) -> List<Int> {
 }
 
 pub inline fn padded(size: ShortSize, marks: LineBits) -> Marks {
-  (pack(marks, 0, 1) << (line_size - size)) | eights.padding[size]
+  (pack(marks, 0, 1) << (ranked_size - size)) | eights.padding[size]
 }
 
 pub inline fn unpadded(size: ShortSize, marks: Marks) -> LineBits {
-  unpack((marks & ~eights.padding[size]) >> (line_size - size), 0, 0)
+  unpack((marks & ~eights.padding[size]) >> (ranked_size - size), 0, 0)
 }
 
 inline fn short_line(size: ShortSize, clues: Clues, marks: LineBits) -> Eight {
-  back_clue = eights.seeing_more(clues[1], line_size - size)
+  back_clue = eights.seeing_more(clues[1], ranked_size - size)
   Eight { marks: padded(size, marks), front_clue: clues[0], back_clue }
 }
 
 // The end that has fewer marks goes in front, as that makes fewer readings.
 pub inline fn Nine.new(clues: Clues, marks: LineBits) -> Nine {
-  is_turned = marks[line_size].count_ones() < marks[0].count_ones()
+  is_turned = marks[ranked_size].count_ones() < marks[0].count_ones()
   front = Int(is_turned)
   lower = [pack(marks, 1, 1), pack(marks, 0, 1).swap_bytes()]
   upper = [pack(marks, 1, 2), pack(marks, 0, 2).swap_bytes()]
   Nine {
     is_turned,
-    in_front: marks[line_size * front],
+    in_front: marks[ranked_size * front],
     lower: lower[front],
     upper: upper[front],
     front_clue: clues[front],

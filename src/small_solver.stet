@@ -1,6 +1,6 @@
 // The solver for sizes up to 8, whose marks take a byte for each cell and so fit in one vector.
 import masks
-import ./catalog { Count, line_size }
+import ./catalog { ClueCode, ranked_size }
 import ./eights { Eight, ShortSize }
 import ./heights { Heights }
 import ./memo { Memo }
@@ -14,9 +14,9 @@ type Cells = [u8; 64]
 
 // Whatever there are two of is for the rows and then for the columns.
 pub type SmallSolver {
-  cells: Cells,                 // a row at a time
-  studied: [Cells; 2],          // each line as it was when its orderings were last read
-  clues: [[[Count; 2]; 8]; 2],  // at each line's front and back
+  cells: Cells,                    // a row at a time
+  studied: [Cells; 2],             // each line as it was when its orderings were last read
+  clues: [[[ClueCode; 2]; 8]; 2],  // at each line's front and back
   size: ShortSize,
 }
 
@@ -64,7 +64,7 @@ pub SmallSolver is Solver {
   }
 }
 
-fn SmallSolver.padding(self) -> Int { line_size - @size }
+fn SmallSolver.padding(self) -> Int { ranked_size - @size }
 
 inline fn SmallSolver.add_clue(edit self, clue: Clue) {
   (direction, index) = (Int(clue.line.direction), clue.line.index)

@@ -5,10 +5,10 @@
 import ./puzzle { End, GridSize, Height, is_ordering, seen_from_start, visible }
 
 // A clue's count, or 0 if there's none.
-pub type Count = Int where 0 <= it <= puzzle.max_size
-pub data Ends { size: GridSize, start: Count, finish: Count }
+pub type ClueCount = Int where 0 <= it <= puzzle.max_size
+pub data Ends { size: GridSize, start: ClueCount, finish: ClueCount }
 
-pub fn Ends.at(self, end: End) -> Count {
+pub fn Ends.at(self, end: End) -> ClueCount {
   if end is :start { @start } else { @finish }
 }
 
