@@ -11,20 +11,20 @@ import ./reasons
 import ./solutions { is_solution }
 import ./steps { DeadEnd, Deduction, Guess, Step }
 
-type Marks = [LineMarks; max_size]
+type GridMarks = [LineMarks; max_size]  // a row at a time
 
-spec fn fits(marks: Marks, grid: Grid) -> Bool {
+spec fn fits(marks: GridMarks, grid: Grid) -> Bool {
   grid.size <= max_size and every row in 0..grid.size { line_check.fits(marks[row], grid[row]) }
 }
 
 // No solution that fitted the earlier marks has been lost.
-spec fn keeps_solutions(shown: Puzzle, earlier: Marks, later: Marks) -> Bool {
+spec fn keeps_solutions(shown: Puzzle, earlier: GridMarks, later: GridMarks) -> Bool {
   every grid: Grid {
     if is_solution(shown, grid) and fits(earlier, grid) { fits(later, grid) }
   }
 }
 
-spec fn fits_all_solutions(shown: Puzzle, marks: Marks) -> Bool {
+spec fn fits_all_solutions(shown: Puzzle, marks: GridMarks) -> Bool {
   every grid: Grid {
     if is_solution(shown, grid) { fits(marks, grid) }
   }
@@ -56,12 +56,12 @@ pub spec fn is_sound(shown: Puzzle, step: Step) -> Bool {
   }
 }
 
-spec fn has(marks: Marks, cell: Cell, height: Height) -> Bool {
+spec fn has(marks: GridMarks, cell: Cell, height: Height) -> Bool {
   marks[cell.row][cell.column].has(height)
 }
 
 // These are the marks that a reader has after some steps.
-spec fn are_left(shown: Puzzle, earlier: [Step], marks: Marks) -> Bool {
+spec fn are_left(shown: Puzzle, earlier: [Step], marks: GridMarks) -> Bool {
   every cell: Cell {
     every height: Height {
       has(marks, cell, height) == pencil.is_left(shown, earlier, cell, height)
@@ -69,7 +69,7 @@ spec fn are_left(shown: Puzzle, earlier: [Step], marks: Marks) -> Bool {
   }
 }
 
-spec fn has_line(marks: Marks, line: Line, quoted: LineMarks) -> Bool {
+spec fn has_line(marks: GridMarks, line: Line, quoted: LineMarks) -> Bool {
   every at: Position { quoted[at] == marks[line.cell(at).row][line.cell(at).column] }
 }
 
@@ -95,7 +95,7 @@ pub fn passes(shown: Puzzle, solution: Grid, explanation: [Step]) -> Bool {
   ends_on(shown.size, marks, solution)
 }
 
-fn starting_marks(shown: Puzzle) -> Marks {
+fn starting_marks(shown: Puzzle) -> GridMarks {
   claim fits_all_solutions(shown, result)
   claim are_left(shown, [], result)
 
@@ -120,7 +120,7 @@ fn starting_marks(shown: Puzzle) -> Marks {
   marks
 }
 
-fn replay(shown: Puzzle, earlier: ProofOnly<[Step]>, edit marks: Marks, step: Step) -> Bool {
+fn replay(shown: Puzzle, earlier: ProofOnly<[Step]>, edit marks: GridMarks, step: Step) -> Bool {
   proved require are_left(shown, earlier, marks)
   claim if result {
     is_sound(shown, step) and keeps_solutions(shown, old marks, marks)
@@ -145,7 +145,7 @@ fn replay(shown: Puzzle, earlier: ProofOnly<[Step]>, edit marks: Marks, step: St
   }
 }
 
-fn replay_deduction(shown: Puzzle, edit marks: Marks, deduction: Deduction) -> Bool {
+fn replay_deduction(shown: Puzzle, edit marks: GridMarks, deduction: Deduction) -> Bool {
   claim if result {
     spares_orderings(shown, deduction) and reasons.justifies(shown, deduction)
   }
@@ -179,7 +179,7 @@ fn replay_deduction(shown: Puzzle, edit marks: Marks, deduction: Deduction) -> B
   true
 }
 
-fn put_line(edit marks: Marks, line: Line, after: LineMarks) {
+fn put_line(edit marks: GridMarks, line: Line, after: LineMarks) {
   claim every cell: Cell {
     marks[cell.row][cell.column]
       == if line.has(cell) {
@@ -210,7 +210,7 @@ fn only_crosses_out(deduction: Deduction) -> Bool {
 fn replay_guess(
   shown: Puzzle,
   earlier: ProofOnly<[Step]>,
-  edit marks: Marks,
+  edit marks: GridMarks,
   guess: Guess,
 ) -> Bool {
   proved require are_left(shown, earlier, marks)
@@ -275,7 +275,7 @@ fn replay_guess(
 }
 
 // Says whether the grid has this line, with the marks that a step quotes for it.
-fn quotes_line(size: GridSize, marks: Marks, line: Line, quoted: LineMarks) -> Bool {
+fn quotes_line(size: GridSize, marks: GridMarks, line: Line, quoted: LineMarks) -> Bool {
   claim if result { line.index < size and has_line(marks, line, quoted) }
 
   for at in 0..max_size {
@@ -287,7 +287,7 @@ fn quotes_line(size: GridSize, marks: Marks, line: Line, quoted: LineMarks) -> B
 }
 
 // Each line of a solution that fits the marks is one of that line's remaining orderings.
-proof fn solutions_remain(shown: Puzzle, marks: Marks, line: Line, quoted: LineMarks) {
+proof fn solutions_remain(shown: Puzzle, marks: GridMarks, line: Line, quoted: LineMarks) {
   require line.index < shown.size, has_line(marks, line, quoted)
   claim every grid: Grid {
     if is_solution(shown, grid) and fits(marks, grid) {
@@ -296,7 +296,7 @@ proof fn solutions_remain(shown: Puzzle, marks: Marks, line: Line, quoted: LineM
   }
 }
 
-fn ends_on(size: GridSize, marks: Marks, solution: Grid) -> Bool {
+fn ends_on(size: GridSize, marks: GridMarks, solution: Grid) -> Bool {
   proved require solutions.is_square(size, solution)
   claim if result {
     every row in 0..size {

@@ -2,7 +2,7 @@
 //
 // A deduction narrows one line, and so the marks of the lines that cross it. Those are then looked
 // at again, until nothing changes.
-import ./heights { Heights, LineBits }
+import ./heights { Heights, LineVector }
 import ./puzzle { Cell, Clue, GridSize, Hint, max_size }
 import ./readings
 import ./sheet { Sheet }
@@ -89,7 +89,7 @@ pub simd fn Board.deduce_easiest(edit self) -> Progress {
 }
 
 // A deduction leaves its own line's orderings as they were.
-inline fn Board.apply(edit self, slot: Int, reason: Reason, after: LineBits) -> Deduction {
+inline fn Board.apply(edit self, slot: Int, reason: Reason, after: LineVector) -> Deduction {
   before = heights.to_marks(@sheet.lines[slot])
   @note_changes(@sheet.narrow(slot, after))
   @unscanned |= u32(1) << slot

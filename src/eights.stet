@@ -3,18 +3,24 @@
 // A shorter line stands in for one of eight by being followed by towers that are shorter than its
 // own, in falling order.
 import ./catalog { ClueCode, InFront, ranked_size }
-import ./orderings { Marks, Orderings }
+import ./heights { PackedLine }
+import ./orderings { Orderings }
 import ./puzzle { Height }
 import ./tables { tabulate }
 
 pub type ShortSize = Int where 1 <= it <= ranked_size
 
 // The marks start at the front.
-pub data Eight { marks: Marks, in_front: InFront = 0, front_clue: ClueCode, back_clue: ClueCode }
+pub data Eight {
+  marks: PackedLine,
+  in_front: InFront = 0,
+  front_clue: ClueCode,
+  back_clue: ClueCode,
+}
 
 // The marks of the towers that follow a line of each size.
-pub const padding: [Marks; ranked_size + 1] = tabulate(size => {
-  var marks: Marks = 0
+pub const padding: [PackedLine; ranked_size + 1] = tabulate(size => {
+  var marks: PackedLine = 0
   for at in size..ranked_size { marks |= u64(1) << (8 * at + ranked_size - 1 - at) }
   marks
 })
@@ -26,15 +32,15 @@ pub inline fn seeing_more(count: ClueCode, more: Int) -> ClueCode {
 }
 
 // Returns the heights that each cell has in at least one of the orderings that remain.
-pub inline fn Eight.supported(self) -> Marks {
-  var found: Marks = 0
+pub inline fn Eight.supported(self) -> PackedLine {
+  var found: PackedLine = 0
   @for_each_end((is_from_back, fitting) => { found |= turned(fitting.supported(), is_from_back) })
   found
 }
 
 // Also adds the orderings to a total. Once that's above the limit, the result means nothing.
-pub inline fn Eight.supported_if_few(self, edit total: Int, limit: Size) -> Marks {
-  var found: Marks = 0
+pub inline fn Eight.supported_if_few(self, edit total: Int, limit: Size) -> PackedLine {
+  var found: PackedLine = 0
   @for_each_end((is_from_back, fitting) => {
     total += fitting.count()
     if total <= limit { found |= turned(fitting.supported(), is_from_back) }
@@ -58,7 +64,7 @@ pub inline fn Eight.for_each(self, visit: fn([Height; ranked_size])) {
   }))
 }
 
-pub inline fn turned(marks: Marks, is_turned: Bool) -> Marks {
+pub inline fn turned(marks: PackedLine, is_turned: Bool) -> PackedLine {
   if is_turned { marks.swap_bytes() } else { marks }
 }
 

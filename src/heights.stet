@@ -1,4 +1,13 @@
-// Sets of heights, which serve as a cell's pencil marks.
+// Sets of heights, which serve as a cell's pencil marks, and the forms that a line's marks take.
+//
+//   Form        Cells            Height h is  Used by
+//   LineMarks   9 Heights        bit h        the steps, the audit and the page
+//   LineVector  16 lanes of u16  bit h        the board, and the solver for size 9
+//   PackedLine  8 bytes          bit h - 1    the bitsets, and the solver for sizes up to 8
+//
+// `to_vector` and `to_marks` convert between the first two, and src/readings.stet packs and unpacks
+// the third. A set of heights that indexes a table, as in src/tallies.stet and src/squares.stet,
+// also has height h as bit h - 1, which halves the table.
 import ./puzzle { GridSize, Height, max_size }
 import ./tables { tabulate }
 
@@ -10,15 +19,21 @@ pub type LineMarks = [Heights; max_size]
 
 pub const no_marks: LineMarks = [Heights {}; max_size]
 
-// The same marks as bare numbers that fill a vector, which is how the solver holds them.
+// The same marks as bare numbers that fill a vector.
+pub type LineVector = [u16; lanes]
 pub const lanes = 16
-pub type LineBits = [u16; lanes]
 
-pub inline fn to_bits(marks: LineMarks) -> LineBits {
+// The marks of a line of eight, with its first cell in the lowest byte. A line of another size is
+// first made to stand for one of eight, which renumbers its heights.
+pub type PackedLine = u64
+
+pub inline fn to_vector(marks: LineMarks) -> LineVector {
   tabulate(at => if at < max_size { marks[at].bits } else { 0 })
 }
 
-pub inline fn to_marks(bits: LineBits) -> LineMarks { tabulate(at => Heights { bits: bits[at] }) }
+pub inline fn to_marks(vector: LineVector) -> LineMarks {
+  tabulate(at => Heights { bits: vector[at] })
+}
 
 pub fn Heights.only(height: Height) -> Heights {
   claim every other: Height { result.has(other) == (other == height) }

@@ -100,7 +100,7 @@ fn Narrator.add_orderings(edit self, deduction: Deduction, count: Size) {
   @add_showing(deduction.line)
   @sentence.add("has {count.with_noun("ordering", "orderings")} left: ")
   clues = @clues[sheet.slot_of(deduction.line)]
-  for number, digits in readings.list(@size, clues, heights.to_bits(deduction.before)) {
+  for number, digits in readings.list(@size, clues, heights.to_vector(deduction.before)) {
     @sentence.add_int(digits)
     @add_separator(count - number - 1, " and ")
   }

@@ -21,7 +21,7 @@ fn random_deduction(size: GridSize, line: Line, clues: Clues, edit rng: Rng) -> 
     0 => :clue(Clue { line, end: :finish, count: size })
     1 => :placed
     2 => :only_place(size)
-    else => :orderings(readings.count(size, clues, heights.to_bits(before)))
+    else => :orderings(readings.count(size, clues, heights.to_vector(before)))
   }
 
   // No page has a step with more orderings than this, as src/entry.stet proves.

@@ -1,6 +1,6 @@
 // The solver for size 9, whose marks take a vector for each line.
 import masks
-import ./heights { Heights, LineBits, lanes }
+import ./heights { Heights, LineVector, lanes }
 import ./memo { Memo }
 import ./puzzle { Cell, Hint, max_size }
 import ./readings { Nine }
@@ -16,7 +16,7 @@ pub type NineSolver {
 pub fn NineSolver.new() -> NineSolver { NineSolver { sheet: Sheet(max_size) } }
 
 pub NineSolver is Solver {
-  fn new_memo(self, max_orderings: Size?, for_guesses: Bool) -> Memo<LineBits> {
+  fn new_memo(self, max_orderings: Size?, for_guesses: Bool) -> Memo<LineVector> {
     Memo(max_orderings, for_guesses, [u16(0); lanes])
   }
 
@@ -31,7 +31,7 @@ pub NineSolver is Solver {
     }
   }
 
-  fn settle(edit self, edit memo: Memo<LineBits>) -> Bool {
+  fn settle(edit self, edit memo: Memo<LineVector>) -> Bool {
     if memo.max_orderings is some(limit) {
       @settle_within(edit memo, limit)
     } else {
@@ -39,7 +39,7 @@ pub NineSolver is Solver {
     }
   }
 
-  fn rule_out_wrong_guesses(edit self, edit memo: Memo<LineBits>, solved: NineSolver) {
+  fn rule_out_wrong_guesses(edit self, edit memo: Memo<LineVector>, solved: NineSolver) {
     @try_guesses(edit memo, solved.sheet.lines[..max_size])
   }
 
@@ -48,7 +48,7 @@ pub NineSolver is Solver {
 }
 
 // Reading a line's orderings finds its singles too.
-simd fn NineSolver.settle_fully(edit self, edit memo: Memo<LineBits>) -> Bool {
+simd fn NineSolver.settle_fully(edit self, edit memo: Memo<LineVector>) -> Bool {
   var unstudied = @unstudied, sweep = rows
   while unstudied != 0 {
     var left = unstudied & sweep
@@ -67,7 +67,7 @@ simd fn NineSolver.settle_fully(edit self, edit memo: Memo<LineBits>) -> Bool {
   true
 }
 
-simd fn NineSolver.settle_within(edit self, edit memo: Memo<LineBits>, limit: Size) -> Bool {
+simd fn NineSolver.settle_within(edit self, edit memo: Memo<LineVector>, limit: Size) -> Bool {
   var unstudied = @unstudied, unscanned = @unstudied, sweep = rows
   while unstudied != 0 {
     unstudied |= @use_singles(unscanned)
@@ -102,10 +102,10 @@ simd fn NineSolver.settle_within(edit self, edit memo: Memo<LineBits>, limit: Si
 
 inline fn NineSolver.narrowed(
   self,
-  edit memo: Memo<LineBits>,
+  edit memo: Memo<LineVector>,
   slot: Int,
-  narrow: fn(Nine) -> LineBits,
-) -> LineBits {
+  narrow: fn(Nine) -> LineVector,
+) -> LineVector {
   (clues, marks) = (@sheet.clues[slot], @sheet.lines[slot])
   var hash = u64(marks[8]) *% 0x1656_67b1_9e37_79f9
   for half, factor in [u64(0x9e37_79b9_7f4a_7c15), 0xc2b2_ae3d_27d4_eb4f] {
@@ -144,7 +144,7 @@ inline fn NineSolver.use_singles(edit self, start: u32) -> u32 {
 }
 
 // Goes round the cells that have two marks, until it has passed every row with no dead end.
-simd fn NineSolver.try_guesses(edit self, edit memo: Memo<LineBits>, solution: [LineBits]) {
+simd fn NineSolver.try_guesses(edit self, edit memo: Memo<LineVector>, solution: [LineVector]) {
   require solution.size == max_size
 
   var harmless = [u16(0); max_size], idle = 0, row = 0

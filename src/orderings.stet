@@ -3,20 +3,18 @@
 // Nothing here branches on the set, and each `for k` is one vector instruction. So the functions
 // are inlined into a `simd fn`, where the whole bitset stays in registers.
 import ./catalog { Bitset, Rank, Row, block_count, swaps }
+import ./heights { PackedLine }
 import ./tables { tabulate }
 
 pub type Orderings { rows: Bitset }
-
-// The marks of a line's cells, a byte each from the near end on. Bit h - 1 stands for height h.
-pub type Marks = u64
 
 // Says which cell each row of arrangements gives a level, as `swaps` gives each cell its level.
 const unswaps: [[u8; 4]; 6] = tabulate(
   row => tabulate(level => u8(swaps[row].find(u8(level)) else panic("a row has each level")))
 )
 
-// Intersects the bitsets of a line's two clues and its eight cells.
-pub inline fn Orderings.fitting(near_clue: u64, far_clue: u64, marks: Marks) -> Orderings {
+// Intersects the bitsets of a line's two clues and its eight cells, which start at the near end.
+pub inline fn Orderings.fitting(near_clue: u64, far_clue: u64, marks: PackedLine) -> Orderings {
   var rows: Bitset = [[0; 8]; 6]
   (near, far) = (catalog.by_clue[0][Int(near_clue)], catalog.by_clue[1][Int(far_clue)])
   for row in 0..6 {
@@ -42,7 +40,7 @@ pub inline fn Orderings.fitting(near_clue: u64, far_clue: u64, marks: Marks) -> 
 }
 
 // Returns the heights that each cell has in at least one ordering.
-pub inline fn Orderings.supported(self) -> Marks {
+pub inline fn Orderings.supported(self) -> PackedLine {
   at_level = @cells_by_level()
   partnered = in_other_half(at_level[0])
   var with_height = [[u64(0); 8]; 8]

@@ -4,8 +4,8 @@
 // cells behind a tower of that height. So every ordering is in exactly one reading.
 import ./catalog { ClueCode, InFront, ranked_size }
 import ./eights { Eight, ShortSize, turned }
-import ./heights { LineBits, lanes }
-import ./orderings { Marks, for_each_bit }
+import ./heights { LineVector, PackedLine, lanes }
+import ./orderings { for_each_bit }
 import ./puzzle { End, GridSize, max_size }
 import ./tables { tabulate }
 
@@ -14,23 +14,23 @@ pub type Clues = [ClueCode; 2]
 
 // A line of nine, as one cell in front of eight.
 pub type Nine {
-  is_turned: Bool,  // whether the line's finish is at the front
-  in_front: u16,    // the marks of the cell in front
-  lower: Marks,     // the eight cells' marks of heights 1 to 8
-  upper: Marks,     // and of heights 2 to 9
+  is_turned: Bool,    // whether the line's finish is at the front
+  in_front: u16,      // the marks of the cell in front
+  lower: PackedLine,  // the eight cells' marks of heights 1 to 8
+  upper: PackedLine,  // and of heights 2 to 9
   front_clue: ClueCode,
   back_clue: ClueCode,
 }
 
 // The marks in `lower` that are shorter than each tower in front.
-const shorter_than: [Marks; max_size + 1] =
+const shorter_than: [PackedLine; max_size + 1] =
   tabulate(height => 0x0101_0101_0101_0101 * (((u64(1) << height) - 1) >> 1))
 
-const allowed_by_clue: [[[LineBits; max_size]; 2]; max_size] = tabulate(
+const allowed_by_clue: [[[LineVector; max_size]; 2]; max_size] = tabulate(
   size_index => tabulate(end => tabulate(count_index => {
     var clues: Clues = [0, 0]
     clues[end] = u8(count_index + 1)
-    supported(size_index + 1, clues, heights.to_bits(heights.blank_line(size_index + 1)))
+    supported(size_index + 1, clues, heights.to_vector(heights.blank_line(size_index + 1)))
   }))
 )
 
@@ -40,14 +40,14 @@ pub inline fn add_clue(edit held: ClueCode, count: ClueCode) {
 }
 
 // Returns the heights that a clue leaves possible in a line that nothing else is known about.
-pub fn allowed_by(size: GridSize, end: End, count: Int) -> read LineBits {
+pub fn allowed_by(size: GridSize, end: End, count: Int) -> read LineVector {
   require 1 <= count <= max_size
 
   allowed_by_clue[size - 1][Int(end)][count - 1]
 }
 
 // Returns the heights that each cell has in at least one of the orderings that remain.
-pub simd fn supported(size: GridSize, clues: Clues, marks: LineBits) -> LineBits {
+pub simd fn supported(size: GridSize, clues: Clues, marks: LineVector) -> LineVector {
   if size > ranked_size {
     return Nine(clues, marks).narrowed(eight => eight.supported())
   }
@@ -55,7 +55,7 @@ pub simd fn supported(size: GridSize, clues: Clues, marks: LineBits) -> LineBits
   unpadded(size, short_line(size, clues, marks).supported())
 }
 
-pub simd fn count(size: GridSize, clues: Clues, marks: LineBits) -> Size {
+pub simd fn count(size: GridSize, clues: Clues, marks: LineVector) -> Size {
   if size <= ranked_size { return short_line(size, clues, marks).count() }
   var total: Size = 0
   Nine(clues, marks).for_each_reading(eight => { total += eight.count() })
@@ -63,7 +63,7 @@ pub simd fn count(size: GridSize, clues: Clues, marks: LineBits) -> Size {
 }
 
 // Lists the orderings that remain in dictionary order, with each height as a decimal digit.
-pub simd fn list(size: GridSize, clues: Clues, marks: LineBits) -> List<Int> {
+pub simd fn list(size: GridSize, clues: Clues, marks: LineVector) -> List<Int> {
   var found = List<Int>()
   if size <= ranked_size {
     short_line(size, clues, marks).for_each(towers => {
@@ -88,21 +88,21 @@ pub simd fn list(size: GridSize, clues: Clues, marks: LineBits) -> List<Int> {
   found
 }
 
-pub inline fn padded(size: ShortSize, marks: LineBits) -> Marks {
+pub inline fn padded(size: ShortSize, marks: LineVector) -> PackedLine {
   (pack(marks, 0, 1) << (ranked_size - size)) | eights.padding[size]
 }
 
-pub inline fn unpadded(size: ShortSize, marks: Marks) -> LineBits {
+pub inline fn unpadded(size: ShortSize, marks: PackedLine) -> LineVector {
   unpack((marks & ~eights.padding[size]) >> (ranked_size - size), 0, 0)
 }
 
-inline fn short_line(size: ShortSize, clues: Clues, marks: LineBits) -> Eight {
+inline fn short_line(size: ShortSize, clues: Clues, marks: LineVector) -> Eight {
   back_clue = eights.seeing_more(clues[1], ranked_size - size)
   Eight { marks: padded(size, marks), front_clue: clues[0], back_clue }
 }
 
 // The end that has fewer marks goes in front, as that makes fewer readings.
-pub inline fn Nine.new(clues: Clues, marks: LineBits) -> Nine {
+pub inline fn Nine.new(clues: Clues, marks: LineVector) -> Nine {
   is_turned = marks[ranked_size].count_ones() < marks[0].count_ones()
   front = Int(is_turned)
   lower = [pack(marks, 1, 1), pack(marks, 0, 1).swap_bytes()]
@@ -118,8 +118,8 @@ pub inline fn Nine.new(clues: Clues, marks: LineBits) -> Nine {
 }
 
 // Narrows each reading's marks, and returns the line's marks that any of them keeps.
-pub inline fn Nine.narrowed(self, narrow: fn(Eight) -> Marks) -> LineBits {
-  var lower: Marks = 0, upper: Marks = 0, in_front: u64 = 0
+pub inline fn Nine.narrowed(self, narrow: fn(Eight) -> PackedLine) -> LineVector {
+  var lower: PackedLine = 0, upper: PackedLine = 0, in_front: u64 = 0
   @for_each_reading(eight => {
     marks = narrow(eight)
     lower |= marks & shorter_than[eight.in_front]
@@ -150,16 +150,16 @@ inline fn Nine.for_each_reading(self, visit: fn(Eight)) {
 }
 
 // Returns eight cells' marks of eight heights, from the first cell and the lowest height on.
-inline fn pack(marks: LineBits, first: Int, lowest: Int) -> Marks {
+inline fn pack(marks: LineVector, first: Int, lowest: Int) -> PackedLine {
   var bytes = [u8(0); 8]
   for k in 0..8 { bytes[k] = u8.wrap(marks[first + k] >> lowest) }
   bytes.load_le64(0)
 }
 
 // Takes the first eight cells' marks of heights 1 to 8 and of heights 2 to 9, and the ninth cell's.
-inline fn unpack(lower: Marks, upper: Marks, ninth: u16) -> LineBits {
+inline fn unpack(lower: PackedLine, upper: PackedLine, ninth: u16) -> LineVector {
   (low, high) = (lower.le_bytes(), upper.le_bytes())
-  var marks: LineBits = [0; lanes]
+  var marks: LineVector = [0; lanes]
   for k in 0..8 { marks[k] = (u16(low[k]) << 1) | (u16(high[k]) << 2) }
   marks[8] = ninth
   marks

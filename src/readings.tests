@@ -15,13 +15,13 @@ fn as_digits(towers: [Int]) -> Int {
   towers.map(h => "{h}").join("").parse_digits(10) else panic("no digits")
 }
 
-fn blank(size: GridSize) -> LineBits { heights.to_bits(heights.blank_line(size)) }
+fn blank(size: GridSize) -> LineVector { heights.to_vector(heights.blank_line(size)) }
 
 fn check(size: GridSize, clues: Clues, marks: LineMarks, expected: [List<Int>]) {
-  bits = heights.to_bits(marks)
+  bits = heights.to_vector(marks)
   expect count(size, clues, bits) == expected.size
   expect list(size, clues, bits) == expected.map(towers => as_digits(towers))
-  var used: LineBits = [0; lanes]
+  var used: LineVector = [0; lanes]
   for towers in expected {
     for at, height in towers { used[at] |= u16(1) << height }
   }
@@ -73,9 +73,9 @@ test "at every size and with every pair of clues, the readings agree with the pl
       at = rng.below(plain.size)
       marks[at] = marks[at].without(Heights.only(1 + rng.below(plain.size)))
       set.keep_marks(plain, marks)
-      bits = heights.to_bits(marks)
+      bits = heights.to_vector(marks)
       expect count(plain.size, clues, bits) == set.count()
-      expect supported(plain.size, clues, bits) == heights.to_bits(set.supported(plain))
+      expect supported(plain.size, clues, bits) == heights.to_vector(set.supported(plain))
       if set.count() < 20 {
         check(plain.size, clues, marks, set.list(plain).map(t => as_ints(t)))
       }

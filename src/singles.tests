@@ -1,6 +1,6 @@
 import ./samples { marks_of }
 
-fn line(text: Str) -> LineBits { heights.to_bits(marks_of(text)) }
+fn line(text: Str) -> LineVector { heights.to_vector(marks_of(text)) }
 
 expect scan(4, line("1|1234|4|123")) == :narrowed(:placed, line("1|23|4|23"))
 expect scan(3, line("12|123|12")) == :narrowed(:only_place(3), line("12|3|12"))

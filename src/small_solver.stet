@@ -2,9 +2,8 @@
 import masks
 import ./catalog { ClueCode, ranked_size }
 import ./eights { Eight, ShortSize }
-import ./heights { Heights }
+import ./heights { Heights, PackedLine }
 import ./memo { Memo }
-import ./orderings { Marks }
 import ./puzzle { Cell, Clue, Hint }
 import ./readings
 import ./solver { Solver }
@@ -31,7 +30,7 @@ pub fn SmallSolver.new(size: ShortSize) -> SmallSolver {
 }
 
 pub SmallSolver is Solver {
-  fn new_memo(self, max_orderings: Size?, for_guesses: Bool) -> Memo<Marks> {
+  fn new_memo(self, max_orderings: Size?, for_guesses: Bool) -> Memo<PackedLine> {
     Memo(max_orderings, for_guesses, u64(0))
   }
 
@@ -43,7 +42,7 @@ pub SmallSolver is Solver {
     }
   }
 
-  fn settle(edit self, edit memo: Memo<Marks>) -> Bool {
+  fn settle(edit self, edit memo: Memo<PackedLine>) -> Bool {
     if memo.max_orderings is some(limit) {
       @settle_within(edit memo, limit)
     } else {
@@ -51,7 +50,7 @@ pub SmallSolver is Solver {
     }
   }
 
-  fn rule_out_wrong_guesses(edit self, edit memo: Memo<Marks>, solved: SmallSolver) {
+  fn rule_out_wrong_guesses(edit self, edit memo: Memo<PackedLine>, solved: SmallSolver) {
     @try_guesses(edit memo, solved.cells)
   }
 
@@ -76,11 +75,11 @@ inline fn SmallSolver.add_clue(edit self, clue: Clue) {
   for at in 0..8 { @cells[first + at * stride] &= u8.wrap(allowed >> (8 * at)) }
 }
 
-simd fn SmallSolver.settle_fully(edit self, edit memo: Memo<Marks>) -> Bool {
+simd fn SmallSolver.settle_fully(edit self, edit memo: Memo<PackedLine>) -> Bool {
   @settle_by(edit memo, eight => eight.supported())
 }
 
-simd fn SmallSolver.settle_within(edit self, edit memo: Memo<Marks>, limit: Size) -> Bool {
+simd fn SmallSolver.settle_within(edit self, edit memo: Memo<PackedLine>, limit: Size) -> Bool {
   @settle_by(edit memo, eight => {
     var total = 0
     found = eight.supported_if_few(edit total, limit)
@@ -91,8 +90,8 @@ simd fn SmallSolver.settle_within(edit self, edit memo: Memo<Marks>, limit: Size
 // Singles are found in all the lines at once, for less than it costs to read one line's orderings.
 inline fn SmallSolver.settle_by(
   edit self,
-  edit memo: Memo<Marks>,
-  narrow: fn(Eight) -> Marks,
+  edit memo: Memo<PackedLine>,
+  narrow: fn(Eight) -> PackedLine,
 ) -> Bool {
   var cells = copy @cells, direction = 0
   loop {
@@ -185,7 +184,7 @@ inline fn survey<stride>(cells: Cells, own: Cells) -> (Cells, Cells) {
 }
 
 // Goes round the cells that have two marks. Bit k of a mask is cells[k].
-simd fn SmallSolver.try_guesses(edit self, edit memo: Memo<Marks>, solved: Cells) {
+simd fn SmallSolver.try_guesses(edit self, edit memo: Memo<PackedLine>, solved: Cells) {
   var harmless: u64 = 0, passed: u64 = 0
   loop {
     untried = ~harmless & masks.bitmask_x64(k => {

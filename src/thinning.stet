@@ -30,7 +30,7 @@ type Thinning<S: Solver> {
   needed_givens: Int = 0,
   blank: S,
   solved: S,
-  memo: Memo<S.Marks>,
+  memo: Memo<S.LineForm>,
 }
 
 // Returns what's left after trying to drop each hint in turn, in a random order. The given towers
