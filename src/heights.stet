@@ -8,6 +8,7 @@
 // `to_vector` and `to_marks` convert between the first two, and src/readings.stet packs and unpacks
 // the third. A set of heights that indexes a table, as in src/tallies.stet and src/squares.stet,
 // also has height h as bit h - 1, which halves the table.
+import ./bits
 import ./puzzle { GridSize, Height, max_size }
 import ./tables { tabulate }
 
@@ -65,11 +66,7 @@ pub fn Heights.lowest(self) -> Height? {
 
 // Visits the heights from the lowest up.
 pub inline fn Heights.for_each(self, visit: fn(Height)) {
-  var left = @bits
-  while left != 0 {
-    visit(left.trailing_zeros())
-    left &= left - 1
-  }
+  for height in bits.ones(@bits) { visit(height) }
 }
 
 pub fn Heights.list(self) -> List<Height> {

@@ -1,6 +1,6 @@
 // Puts an explanation into numbered sentences.
+import ./bits
 import ./heights { Heights, LineMarks }
-import ./orderings { for_each_bit }
 import ./puzzle { Cell, Clue, Direction, End, GridSize, Line, Position, Puzzle, max_size }
 import ./readings { Clues }
 import ./sheet
@@ -116,12 +116,12 @@ fn Narrator.add_removals(edit self, line: Line, after: LineMarks, removed: LineM
   }
 
   narrowed &= ~solved
-  for_each_bit(solved, at => {
+  for at in bits.ones(solved) {
     @sentence.add(replace(edit before_clause, "; "))
     @add_cell(line.cell(at))
     @sentence.add(" is ")
     @add_heights(after[at], "")
-  })
+  }
 
   while narrowed != 0 {
     lost = removed[narrowed.trailing_zeros()]
@@ -181,10 +181,10 @@ inline fn Narrator.add_cell(edit self, cell: Cell) {
 }
 
 fn Narrator.add_cells(edit self, line: Line, positions: u16) {
-  for_each_bit(positions, at => {
+  for at in bits.ones(positions) {
     @add_cell(line.cell(at))
     @add_separator((positions >> at).count_ones() - 1, " and ")
-  })
+  }
 }
 
 inline fn Narrator.add_heights(edit self, set: Heights, conjunction: Str) {

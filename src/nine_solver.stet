@@ -4,9 +4,10 @@ import ./heights { Heights, LineVector, lanes }
 import ./memo { Memo }
 import ./puzzle { Cell, Hint, max_size }
 import ./readings { Nine }
-import ./sheet { Sheet, rows }
+import ./sheet { Sheet }
 import ./singles
 import ./solver { Solver }
+import ./sweep { Sweep }
 
 pub type NineSolver {
   sheet: Sheet,
@@ -49,17 +50,12 @@ pub NineSolver is Solver {
 
 // Reading a line's orderings finds its singles too.
 simd fn NineSolver.settle_fully(edit self, edit memo: Memo<LineVector>) -> Bool {
-  var unstudied = @unstudied, sweep = rows
-  while unstudied != 0 {
-    var left = unstudied & sweep
-    unstudied ^= left
-    sweep = ~sweep
-    while left != 0 {
-      slot = left.trailing_zeros()
-      left &= left - 1
+  var unstudied = Sweep(@unstudied)
+  while not unstudied.is_done() {
+    for slot in unstudied.take_pass() {
       after = @narrowed(edit memo, slot, nine => nine.narrowed(eight => eight.supported()))
       if after[0] == 0 { return false }
-      unstudied |= @sheet.narrow(slot, after)
+      unstudied.add(@sheet.narrow(slot, after))
     }
   }
 
@@ -68,16 +64,11 @@ simd fn NineSolver.settle_fully(edit self, edit memo: Memo<LineVector>) -> Bool 
 }
 
 simd fn NineSolver.settle_within(edit self, edit memo: Memo<LineVector>, limit: Size) -> Bool {
-  var unstudied = @unstudied, unscanned = @unstudied, sweep = rows
-  while unstudied != 0 {
-    unstudied |= @use_singles(unscanned)
+  var unstudied = Sweep(@unstudied), unscanned = @unstudied
+  while not unstudied.is_done() {
+    unstudied.add(@use_singles(unscanned))
     unscanned = 0
-    var left = unstudied & sweep
-    unstudied ^= left
-    sweep = ~sweep
-    while left != 0 {
-      slot = left.trailing_zeros()
-      left &= left - 1
+    for slot in unstudied.take_pass() {
       after = @narrowed(edit memo, slot, nine => {
         var total = 0
         found = nine.narrowed(eight => if total > limit {
@@ -93,7 +84,7 @@ simd fn NineSolver.settle_within(edit self, edit memo: Memo<LineVector>, limit: 
       unscanned |= @sheet.narrow(slot, after)
     }
 
-    unstudied |= unscanned
+    unstudied.add(unscanned)
   }
 
   @unstudied = 0
@@ -125,19 +116,14 @@ inline fn NineSolver.narrowed(
 
 // Starts from these lines, and returns those that it changed.
 inline fn NineSolver.use_singles(edit self, start: u32) -> u32 {
-  var unscanned = start, changed: u32 = 0, sweep = rows
-  while unscanned != 0 {
-    var left = unscanned & sweep
-    unscanned ^= left
-    sweep = ~sweep
-    while left != 0 {
-      slot = left.trailing_zeros()
-      left &= left - 1
+  var unscanned = Sweep(start), changed: u32 = 0
+  while not unscanned.is_done() {
+    for slot in unscanned.take_pass() {
       crossing = @sheet.narrow(slot, singles.use_all(@sheet.lines[slot]))
-      unscanned |= crossing | (u32(Int(crossing != 0)) << slot)
+      unscanned.add(crossing | (u32(Int(crossing != 0)) << slot))
     }
 
-    changed |= unscanned
+    changed |= unscanned.waiting
   }
 
   changed

@@ -2,6 +2,7 @@
 //
 // Nothing here branches on the set, and each `for k` is one vector instruction. So the functions
 // are inlined into a `simd fn`, where the whole bitset stays in registers.
+import ./bits
 import ./catalog { Bitset, Rank, Row, block_count, swaps }
 import ./heights { PackedLine }
 import ./tables { tabulate }
@@ -106,7 +107,7 @@ pub inline fn Orderings.for_each(self, visit: fn(Rank)) {
     for k in 0..8 { in_half[k / 4] |= row[k] }
   }
 
-  for_each_bit(in_half[0] & in_half[1], block => {
+  for block in bits.ones(in_half[0] & in_half[1]) {
     var arrangements = [u64(0); 2]
     for number, row in @rows {
       for k in 0..8 {
@@ -114,10 +115,10 @@ pub inline fn Orderings.for_each(self, visit: fn(Rank)) {
       }
     }
 
-    for_each_bit(arrangements[0], near => {
-      for_each_bit(arrangements[1], far => visit(Rank { block, near, far }))
-    })
-  })
+    for near in bits.ones(arrangements[0]) {
+      for far in bits.ones(arrangements[1]) { visit(Rank { block, near, far }) }
+    }
+  }
 }
 
 // Word k of row l has the blocks in which some arrangement of its half gives cell k the level l.
@@ -156,12 +157,4 @@ inline fn add(a: Row, b: Row, c: Row) -> (Row, Row) {
   for k in 0..8 { low[k] = a[k] ^ b[k] ^ c[k] }
   for k in 0..8 { high[k] = (a[k] & b[k]) | (c[k] & (a[k] | b[k])) }
   (low, high)
-}
-
-pub inline fn for_each_bit(bits: u64, visit: fn(Int)) {
-  var left = bits
-  while left != 0 {
-    visit(left.trailing_zeros())
-    left &= left - 1
-  }
 }

@@ -2,10 +2,10 @@
 //
 // A line of nine is read once for each height that the cell at one of its ends may have, as eight
 // cells behind a tower of that height. So every ordering is in exactly one reading.
+import ./bits
 import ./catalog { ClueCode, InFront, ranked_size }
 import ./eights { Eight, ShortSize, turned }
 import ./heights { LineVector, PackedLine, lanes }
-import ./orderings { for_each_bit }
 import ./puzzle { End, GridSize, max_size }
 import ./tables { tabulate }
 
@@ -138,7 +138,7 @@ pub inline fn Nine.narrowed(self, narrow: fn(Eight) -> PackedLine) -> LineVector
 
 inline fn Nine.for_each_reading(self, visit: fn(Eight)) {
   behind_nine = eights.seeing_more(@back_clue, -1)
-  for_each_bit(@in_front, in_front => {
+  for in_front in bits.ones(@in_front) {
     shorter = shorter_than[in_front]
     visit(Eight {
       marks: (@lower & shorter) | (@upper & ~shorter),
@@ -146,7 +146,7 @@ inline fn Nine.for_each_reading(self, visit: fn(Eight)) {
       front_clue: @front_clue,
       back_clue: if in_front == max_size { behind_nine } else { @back_clue },
     })
-  })
+  }
 }
 
 // Returns eight cells' marks of eight heights, from the first cell and the lowest height on.

@@ -1,5 +1,6 @@
 // The solver for sizes up to 8, whose marks take a byte for each cell and so fit in one vector.
 import masks
+import ./bits
 import ./catalog { ClueCode, ranked_size }
 import ./eights { Eight, ShortSize }
 import ./heights { Heights, PackedLine }
@@ -111,10 +112,7 @@ inline fn SmallSolver.settle_by(
     direction = 1 - direction
     edit lines = @studied[direction]
     lines = crossing
-    var left = unstudied
-    while left != 0 {
-      index = left.trailing_zeros()
-      left &= left - 1
+    for index in bits.ones(unstudied) {
       (marks, clues) = (lines.load_le64(8 * index), @clues[direction][index])
       after = memo.narrowed(
         clues,
