@@ -1,5 +1,5 @@
 // Compares puzzles and solutions, counting a turn or a mirror of one as the same.
-import ./puzzle { Grid, GridSize, Hint, Puzzle, max_size }
+import ./puzzle { Grid, Puzzle, max_size }
 
 const max_side = max_size + 2
 type Side = Int where 1 <= it <= max_side
@@ -19,8 +19,8 @@ pub spec fn are_same(one: Layout, other: Layout) -> Bool {
 pub fn of_puzzle(shown: Puzzle) -> Layout {
   var rows = [[u8(0); max_side]; max_side]
   for hint in shown.hints {
-    (row, column) = place(shown.size, hint)
-    rows[row][column] = digit(hint)
+    (row, column) = hint.place(shown.size)
+    rows[row][column] = hint.digit()
   }
 
   Layout { side: shown.size + 2, rows }
@@ -58,22 +58,4 @@ inline fn filled_by(side: Side, digit_at: fn(Int, Int) -> u8) -> Layout {
   }
 
   Layout { side, rows }
-}
-
-// Returns a hint's row and column. Those of the clues are 0 and size + 1.
-fn place(size: GridSize, hint: Hint) -> (Int, Int) {
-  match hint {
-    :given(cell, _) => (cell.row + 1, cell.column + 1)
-    :clue(clue) => {
-      (along, edge) = (clue.line.index + 1, if clue.end is :start { 0 } else { size + 1 })
-      if clue.line.direction is :row { (along, edge) } else { (edge, along) }
-    }
-  }
-}
-
-fn digit(hint: Hint) -> u8 {
-  match hint {
-    :given(_, height) => u8(height)
-    :clue(clue) => u8(clue.count)
-  }
 }

@@ -1,5 +1,5 @@
 import random
-import ./puzzle { Cell, Clue, Line, all_hints }
+import ./puzzle { Cell, Clue, GridSize, Hint, Line, all_hints }
 import ./squares
 
 fn Layout.text(self) -> Text {

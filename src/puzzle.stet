@@ -36,6 +36,24 @@ pub fn Puzzle.clues_of(self, line: Line) -> List<Clue> {
   })
 }
 
+// Returns a hint's row and column, in a grid that has a border for the clues at 0 and size + 1.
+pub fn Hint.place(self, size: GridSize) -> (Int, Int) {
+  match self {
+    :given(cell, _) => (cell.row + 1, cell.column + 1)
+    :clue(clue) => {
+      (along, edge) = (clue.line.index + 1, if clue.end is :start { 0 } else { size + 1 })
+      if clue.line.direction is :row { (along, edge) } else { (edge, along) }
+    }
+  }
+}
+
+pub fn Hint.digit(self) -> u8 {
+  match self {
+    :given(_, height) => u8(height)
+    :clue(clue) => u8(clue.count)
+  }
+}
+
 pub fn Line.cell(self, at: Position) -> Cell {
   match @direction {
     :row => Cell { row: @index, column: at }
