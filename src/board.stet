@@ -9,6 +9,8 @@ import ./sheet { Sheet }
 import ./singles
 import ./steps { DeadEnd, Deduction, Reason }
 
+const slot_bits = 5  // These are enough for a sheet's 18 slots.
+
 pub type Board {
   pub readonly size: GridSize,
   max_orderings: Size?,  // a line that has more is left until it has fewer
@@ -115,13 +117,15 @@ inline fn Board.take_unscanned(edit self) -> Size? {
   slot
 }
 
-// A tie goes to the lower slot.
+// A tie goes to the lower slot. Each count is packed above its slot, so that one minimum finds both
+// with no branch for each line. A count is at most 9!, which leaves room for that.
 inline fn Board.shortest_unstudied(self) -> Size? {
   if @unstudied == 0 { return none }
   var best = u32.max_value()
   for slot, count in @counts {
-    best = min(best, if (@unstudied >> slot) & 1 == 1 { (count << 5) | u32(slot) } else { best })
+    packed = (count << slot_bits) | u32(slot)
+    best = min(best, if (@unstudied >> slot) & 1 == 1 { packed } else { best })
   }
 
-  Int(best % 32)
+  Int(best % (1 << slot_bits))
 }

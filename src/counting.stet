@@ -2,6 +2,9 @@
 //
 // It fills the line a cell at a time. The ways to go on only depend on the heights that are used so
 // far and on their tally, as src/tallies.stet describes, so each pair of those is counted once.
+//
+// The audit only needs this for the count that a step prints. To show that a line has no ordering,
+// it uses the quicker walk in src/reach.stet, which can't count.
 part proofs/counting
 
 import ./heights { Heights, LineMarks }

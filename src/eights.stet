@@ -68,14 +68,17 @@ pub inline fn turned(marks: PackedLine, is_turned: Bool) -> PackedLine {
   if is_turned { marks.swap_bytes() } else { marks }
 }
 
+// The catalog only has the orderings whose tallest tower is in the near half. So the line is read
+// from the front if a cell of its front half has that mark, and then from the back if one there
+// has.
 inline fn Eight.for_each_end(self, visit: fn(Bool, Orderings)) {
   front = catalog.clue_number(@in_front, @front_clue)
   back = catalog.clue_number(0, @back_clue)
-  var tallest = @marks & 0x8080_8080_8080_8080
+  var tallest = @marks & 0x8080_8080_8080_8080  // The top bit of each cell is height 8.
   while tallest != 0 {
     is_from_back = u32.wrap(tallest) == 0
     tallest = if is_from_back { 0 } else { tallest & 0xffff_ffff_0000_0000 }
-    near = if is_from_back { back } else { front }
-    visit(is_from_back, Orderings.fitting(near, near ^ front ^ back, turned(@marks, is_from_back)))
+    (near, far) = if is_from_back { (back, front) } else { (front, back) }
+    visit(is_from_back, Orderings.fitting(near, far, turned(@marks, is_from_back)))
   }
 }

@@ -64,6 +64,8 @@ pub inline fn Orderings.supported(self) -> PackedLine {
     }
   }
 
+  // The far half's cells are counted from the far end. So cell k of the line is that half's cell
+  // 7 - k, which is in word 4 + (7 - k).
   for k in 0..8 {
     marks[k] = u8(found[if k < 4 { k } else { 11 - k }] >> block_count)
   }

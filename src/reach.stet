@@ -2,12 +2,20 @@
 //
 // It fills the line a cell at a time. What can follow only depends on which heights are used so far
 // and on a tally of the towers that the clues see, so orderings that agree on those share the work.
+//
+// src/counting.stet walks a line too, and a count of 0 would show the same. But the audit asks this
+// for each cell that a clue or a line's orderings narrow, and a yes or no takes only a bit, so this
+// walk does many sets at once in vectors. Counting in its place made plans 10 to 20% slower.
 import ./heights { LineMarks }
 import ./puzzle { GridSize, Height, is_ordering, visible }
 import ./tallies { Ends, bit_of, is_seen, tally, used_by }
 
 // Has an entry for each set of used heights. Bit t of the entry says that the cells so far can have
-// those heights and the tally t. The last 256 entries are never read.
+// those heights and the tally t.
+//
+// There are only 512 sets, but `add_tower` rounds its loop up to whole vectors, and so can write
+// past the last. With room for any set plus any height's bit, which is at most 256, those writes
+// are all in range. Nothing reads what they leave.
 type Reached = [u16; 768]
 
 pub spec fn fits_line(ends: Ends, marks: LineMarks, towers: [Height]) -> Bool {
