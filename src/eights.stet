@@ -69,8 +69,7 @@ pub inline fn turned(marks: PackedLine, is_turned: Bool) -> PackedLine {
 }
 
 // The catalog only has the orderings whose tallest tower is in the near half. So the line is read
-// from the front if a cell of its front half has that mark, and then from the back if one there
-// has.
+// from each end whose half has a mark for that tower.
 inline fn Eight.for_each_end(self, visit: fn(Bool, Orderings)) {
   front = catalog.clue_number(@in_front, @front_clue)
   back = catalog.clue_number(0, @back_clue)

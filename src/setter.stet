@@ -70,8 +70,8 @@ fn run(size: GridSize, wanted: Difficulty, seed: Int, take job: Job) -> Done {
 // Each difficulty has its own run of a seed's streams, far longer than its attempts can use, so
 // that they draw unrelated grids. Changing one of these changes that difficulty's pages.
 //
-// Medium comes first because all four once shared the streams from 0. It's the default, so it kept
-// those streams, and its pages with them.
+// Medium comes first because all four once shared the streams from 0. Its pages had to stay as they
+// were, so it kept those streams.
 table first_stream(wanted: Difficulty) -> Int {
   :medium => 0
   :easy   => 1 << 32
