@@ -29,7 +29,6 @@
 15. Output that can't be written never exits with 0 or 101. That includes the help.
 
 ## Other rules
-- The default is a medium puzzle of size 5.
 - A puzzle may have given towers. Edge clues are preferred to them.
 - The puzzle is the one with the fewest hints among at least 16 of the right difficulty, or among
   those that 4,096 attempts give. A tie goes to the one with fewer given towers. It needn't be the
