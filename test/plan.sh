@@ -41,6 +41,7 @@ sed -n 's/^Skyline .*(seed \(.*\))$/\1/p' whole | paste -d ' ' plan.txt - |
 "$PROGRAM" --plan named.txt --to 2028-12-31 | cmp - parts
 
 # The answers are more than a pipe holds, so its reader goes while they're being written.
+rm -f pipe  # slow/plan.sh runs this twice in one folder.
 mkfifo pipe
 head -n 1 < pipe > /dev/null &
 expect_exit 141 --plan plan.txt --to 2029-12-31 --answers > pipe
